@@ -7,7 +7,8 @@ fn choices_by(painter: Painter, parade: Parade) -> List<Pattern> {
 }
 
 test "each painter has a way of choosing among the patterns that are already open" {
-  // Past the full minute there's only Stars, so more Stars gives the ringmaster nothing new to meet.
+  // Past the full minute there's only Stars, so more Stars gives the ringmaster nothing new to
+  // meet.
   var parade = parade_of([(0, 4, :dapple), (3, 4, :leopard), (3, 8, :stars)])
   expect parade.send(stay(20, 22))
   expect choices_by(:hasty, parade) == [:dapple]

@@ -5,7 +5,11 @@ import ../rules/pattern { Pattern }
 import ../rules/stay { Stay }
 import ./survey { Survey }
 
-pub type Painter = hasty | whimsical | careful
+pub table Painter | label: Str     | habit: Str {
+  whimsical       | "Pip"          | "Dips into any open pot on a whim."
+  hasty           | "Dot"          | "Always takes the topmost pattern that fits."
+  careful         | "Master Umber" | "Thinks about what you might send next."
+}
 
 // The patterns that a thrifty painter would consider. Those that are already in the parade cost
 // nothing, so a new one comes up only when the horse meets them all.

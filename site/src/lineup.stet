@@ -1,0 +1,39 @@
+// The horses as the page shows them, with their names.
+import ./game { full_stable }
+import ./rules/parade { Parade }
+import ./rules/pattern { Pattern }
+import ./rules/stay { Stay }
+
+const names: List<Text> = [
+  "Apple", "Biscuit", "Clover", "Domino", "Ember", "Fable", "Ginger", "Hazel", "Indigo", "Juniper",
+  "Kipper", "Lark", "Maple", "Nutmeg", "Olive", "Pepper", "Quince", "Rhubarb", "Sorrel", "Toffee",
+  "Una", "Velvet", "Willow", "Xanthe", "Yarrow", "Zephyr", "Acorn", "Bramble", "Comet", "Dumpling",
+  "Echo", "Fig", "Gumdrop", "Honey", "Ivy", "Jubilee", "Kestrel", "Lupin", "Mango", "Noodle",
+]
+
+expect names.size == full_stable
+
+pub fn name_of(number: Int) -> Text { names[number] }
+
+// A horse with no coat is waiting for the painter.
+pub data Performer { key number: Int, stay: Stay, coat: Pattern? }
+
+pub fn Performer.name(self) -> Text { name_of(@number) }
+
+pub fn as_painted(parade: Parade) -> List<Performer> {
+  var lineup = List<Performer>()
+  for number, horse in parade.horses {
+    lineup.push(Performer { number, stay: horse.stay, coat: horse.pattern })
+  }
+
+  if parade.waiting is some(stay) {
+    lineup.push(Performer { number: lineup.size, stay, coat: none })
+  }
+
+  lineup
+}
+
+// The horses that are in the ring at this minute, with the one that entered first in the lead.
+pub fn in_ring(lineup: [Performer], minute: Int) -> List<Performer> {
+  lineup.filter(horse => horse.stay.includes(minute)).sorted_by(horse => horse.stay.enters)
+}

@@ -20,6 +20,54 @@ body {
   min-height: 100dvh;
 }
 
+.page {
+  max-width: 1240px;
+  margin: 0 auto;
+  padding: 0 20px 20px;
+  background: none;
+}
+
+.masthead {
+  display: flex;
+  align-items: center;
+  gap: 8px;
+  height: 56px;
+}
+
+.masthead h1 {
+  margin: 0 auto 0 0;
+  font: 700 1.6rem / 1 var(--font-heading);
+  color: var(--gold);
+}
+
+.masthead h1 i {
+  font-size: 0.72em;
+  font-weight: 400;
+  color: var(--paper);
+}
+
+.masthead button {
+  border-color: #ffffff38;
+  background: none;
+  color: var(--paper);
+}
+
+.masthead button:hover {
+  background: #ffffff1f;
+}
+
+.tent {
+  padding: 0;
+  border-radius: 16px;
+  overflow: clip;
+  box-shadow: 0 0 0 2px #f3c14f73, 0 20px 50px #0008;
+}
+
+.scene {
+  position: relative;
+  height: clamp(190px, 30vh, 270px);
+}
+
 .paper {
   background: var(--paper);
 }

@@ -1,19 +1,17 @@
 import ./art/coats { CoatTiles }
-import ./lineup { Performer }
-import ./rules/stay { Stay }
-import ./views/ring { Ring }
-
-const whole_show = Stay { enters: 0, leaves: 36 }
-
-const poster_horses: List<Performer> = [
-  Performer { number: 0, stay: whole_show, coat: :hearts },
-  Performer { number: 1, stay: whole_show, coat: :stars },
-  Performer { number: 2, stay: whole_show, coat: :leopard },
-]
+import ./show
+import ./views/play { Play }
+import ./views/programme { Programme }
 
 view Page() {
-  <main class="light">
+  <div class="page light">
     <CoatTiles/>
-    <Ring lineup={poster_horses} minute={0}/>
-  </main>
+    <header class="masthead">
+      <h1>"Dapples " <i>"for the"</i> " Parade"</h1>
+      if show.is_open { <button on.click={show.leave()}>"Programme"</button> }
+    </header>
+    <main class="tent">
+      if show.is_open { <Play key={show.round}/> } else { <Programme/> }
+    </main>
+  </div>
 }

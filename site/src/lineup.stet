@@ -37,3 +37,14 @@ pub fn as_painted(parade: Parade) -> List<Performer> {
 pub fn in_ring(lineup: [Performer], minute: Int) -> List<Performer> {
   lineup.filter(horse => horse.stay.includes(minute)).sorted_by(horse => horse.stay.enters)
 }
+
+// The minute that best shows off the newest horse: the first at which it has the most company.
+pub fn spotlight(lineup: [Performer]) -> Int {
+  newest = lineup.last() else return 0
+  var best: Int = newest.stay.enters
+  for minute in newest.stay.enters..newest.stay.leaves {
+    if in_ring(lineup, minute).size > in_ring(lineup, best).size { best = minute }
+  }
+
+  best
+}

@@ -11,8 +11,8 @@ pub view Ring(lineup: [Performer], minute: Int) {
 
   <svg
     class="ring"
-    viewBox="0 0 1200 270"
-    preserveAspectRatio="xMidYMax slice"
+    viewBox="-400 0 2000 270"
+    preserveAspectRatio="xMidYMid slice"
     role="img"
     aria-label={describe(@present)}
   >

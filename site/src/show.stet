@@ -1,0 +1,36 @@
+// The game that's on the page, and the page's own moves in it.
+import random
+import ./game { Cast, Game }
+import ./lineup
+
+// These pauses let a person see one move before the next is made.
+const painter_pause = 600ms
+const ringmaster_pause = 750ms
+
+pub var game = Game(Cast {})
+pub var is_open = false
+
+// Counts the games, so that whatever belongs to one can start afresh with the next.
+pub var round = 0
+
+pub live turn = @game.turn()
+pub live performers = lineup.as_painted(@game.parade)
+
+pub fn start(cast: Cast) {
+  @game = Game(cast)
+  @is_open = true
+  @round += 1
+}
+
+pub fn leave() { @is_open = false }
+
+task play_for_the_page {
+  run while @is_open and @game.page_may_move()
+  restart on @round
+
+  loop {
+    await sleep(if @turn == :painter { painter_pause } else { ringmaster_pause })
+    var rng = random.new(Random.bytes(8).load_le64(0))
+    @game.play_page(edit rng)
+  }
+}

@@ -1,0 +1,74 @@
+.board {
+  --axis-height: 18px;
+  --row-height: clamp(32px, 4.5vh, 44px);
+  --gate-height: calc(var(--row-height) + 6px);
+  --crowd-height: 25px;
+  --rows-top: calc(var(--gate-height) + var(--crowd-height));
+  display: grid;
+  grid-template-columns: 9.5rem 1fr;
+  column-gap: 12px;
+  padding: 0 26px 14px 18px;
+  user-select: none;
+}
+
+.board :global(.row-gate) { --top: 3px }
+.board :global(.row-dapple) { --top: var(--rows-top) }
+.board :global(.row-leopard) { --top: calc(var(--rows-top) + var(--row-height)) }
+.board :global(.row-stars) { --top: calc(var(--rows-top) + 2 * var(--row-height)) }
+.board :global(.row-hearts) { --top: calc(var(--rows-top) + 3 * var(--row-height)) }
+.board :global(.row-harlequin) { --top: calc(var(--rows-top) + 4 * var(--row-height)) }
+.board :global(.row-daisies) { --top: calc(var(--rows-top) + 5 * var(--row-height)) }
+.board :global(.row-moons) { --top: calc(var(--rows-top) + 6 * var(--row-height)) }
+
+.legend p {
+  display: flex;
+  align-items: center;
+  justify-content: flex-end;
+  margin: 0;
+  font-size: 0.75rem;
+  color: var(--soft-ink);
+}
+
+.minutes { height: var(--axis-height) }
+.gate-label { height: var(--gate-height) }
+.crowd-label { height: var(--crowd-height) }
+
+.track {
+  position: relative;
+  height: calc(var(--rows-top) + 7 * var(--row-height));
+  background:
+    linear-gradient(90deg, var(--rule) 1px, transparent 0) 0 0 / calc(100% / 12) 100%,
+    linear-gradient(90deg, #e6d5b459 1px, transparent 0) 0 0 / calc(100% / 36) 100%,
+    linear-gradient(0deg, var(--rule) 1px, transparent 0) 0 100% / 100% var(--row-height);
+  box-shadow: 1px 0 var(--rule);
+}
+
+.gate {
+  height: var(--gate-height);
+  border-radius: 8px;
+  background: #f6e7c5;
+}
+
+.pot {
+  display: flex;
+  align-items: center;
+  gap: 9px;
+  width: 100%;
+  height: var(--row-height);
+  padding: 0 6px;
+  font-size: 0.9rem;
+  font-weight: 600;
+}
+
+.paint {
+  position: relative;
+  flex: none;
+  width: 28px;
+  height: 28px;
+  border: 1.5px solid var(--ink);
+  border-radius: 50%;
+  transition: opacity 0.3s, scale 0.3s;
+}
+
+.sealed { font-weight: 400; color: var(--soft-ink) }
+.sealed .paint { opacity: 0.4; scale: 0.8 }

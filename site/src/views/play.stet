@@ -1,0 +1,10 @@
+// The screen for a game.
+import ../lineup { spotlight }
+import ../show
+import ./board { Board }
+import ./ring { Ring }
+
+pub view Play() {
+  <div class="scene"><Ring lineup={show.performers} minute={spotlight(show.performers)}/></div>
+  <div class="paper"><Board/></div>
+}

@@ -1,0 +1,29 @@
+// The first screen, where a person chooses a role and an opponent.
+import ../game { Cast }
+import ../lineup { Performer }
+import ../rules/stay { Stay }
+import ../show
+import ./ring { Ring }
+
+const first_minute = Stay { enters: 0, leaves: 1 }
+
+const poster_horses: List<Performer> = [
+  Performer { number: 0, stay: first_minute, coat: :hearts },
+  Performer { number: 1, stay: first_minute, coat: :stars },
+  Performer { number: 2, stay: first_minute, coat: :leopard },
+]
+
+pub view Programme() {
+  <div class="scene"><Ring lineup={poster_horses} minute={0}/></div>
+  <div class="paper programme">
+    <p class="pitch">
+      "Horses that meet in the ring must wear different coats, and only three fit at once. "
+      <em>"So how could a parade ever need seven patterns?"</em>
+    </p>
+    <footer>
+      <button on.click={show.start(Cast { ringmaster: :grand, painter: :whimsical })}>
+        "Watch the page play itself"
+      </button>
+    </footer>
+  </div>
+}

@@ -1,0 +1,60 @@
+.span {
+  position: absolute;
+}
+
+.axis {
+  position: relative;
+  height: var(--axis-height);
+  font-size: 0.72rem;
+  font-variant-numeric: tabular-nums;
+  color: var(--soft-ink);
+}
+
+.axis span {
+  position: absolute;
+  translate: -50% 0;
+}
+
+.crowds {
+  position: absolute;
+  inset: var(--gate-height) 0 0;
+  display: flex;
+}
+
+.crowd {
+  flex: 1;
+  display: flex;
+  flex-direction: column-reverse;
+  justify-content: flex-end;
+  gap: 1px;
+  padding: 4px 1.5px;
+}
+
+.crowd i {
+  height: 5px;
+  border-radius: 2px;
+  background: #efe2c6;
+}
+
+.crowd .taken { background: #a98452 }
+.crowd.full .taken { background: var(--red) }
+.crowd.full { background: #b8283a17 }
+
+.bar {
+  top: calc(var(--top) + 4px);
+  height: calc(var(--row-height) - 8px);
+  display: grid;
+  place-content: center;
+  border: 1.5px solid var(--ink);
+  border-radius: 8px;
+  transition: top 0.45s cubic-bezier(0.3, 1.25, 0.6, 1), opacity 0.3s, box-shadow 0.2s;
+}
+
+.bar b {
+  position: relative;
+  padding: 0 4px;
+  border-radius: 5px;
+  background: #fffdf8ed;
+  font-size: 0.7rem;
+  line-height: 1.35;
+}

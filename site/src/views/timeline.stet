@@ -1,0 +1,58 @@
+// The pieces that are laid out along the show's minutes.
+import ../art/coats { Swatch }
+import ../lineup { Performer, in_ring }
+import ../rules/parade { ring_capacity }
+import ../rules/stay { Stay, show_minutes }
+
+pub fn percent(minutes: Int) -> F64 { F64(minutes) * 100.0 / F64(show_minutes) }
+
+// A box that's as wide as a stay, and starts where it does.
+pub view Span(stay: Stay, children: view(), ...div) {
+  <div
+    class="span"
+    style.left="{percent(stay.enters)}%"
+    style.width="{percent(stay.minutes())}%"
+    ...
+  >
+    children()
+  </div>
+}
+
+pub view Axis() {
+  <div class="axis" aria-hidden="true">
+    for minute in 0..=show_minutes by 3 { <span style.left="{percent(minute)}%">{minute}</span> }
+  </div>
+}
+
+// A block for each horse in each minute, and shading down the chart wherever the ring is full.
+pub view Crowds(lineup: [Performer]) {
+  <div class="crowds" aria-hidden="true">
+    for minute in 0..show_minutes {
+      crowd = in_ring(lineup, minute).size
+      <div class="crowd" class.full={crowd == ring_capacity}>
+        for seat in 0..ring_capacity { <i class.taken={seat < crowd}></i> }
+      </div>
+    }
+  </div>
+}
+
+// A horse's bar. It lies in its pattern's row, or in the gate while it has none.
+pub view Bar(horse: Performer) {
+  <Span
+    stay={horse.stay}
+    class="bar row-{horse.coat?.name else "gate"}"
+    role="listitem"
+    title={describe(horse)}
+  >
+    <Swatch coat={horse.coat}/>
+    <b aria-hidden="true">{label(horse)}</b>
+  </Span>
+}
+
+fn label(horse: Performer) -> Text {
+  if horse.stay.minutes() >= 3 { horse.name() } else { horse.name().first_bytes(1) }
+}
+
+fn describe(horse: Performer) -> Text {
+  "{horse.name()}, {horse.stay.enters} to {horse.stay.leaves}, {horse.coat?.label else "unpainted"}"
+}

@@ -1,10 +1,22 @@
+import widgets/shortcuts
 import ./art/coats { CoatTiles }
+import ./rules/pattern { Pattern }
 import ./show
 import ./views/play { Play }
 import ./views/programme { Programme }
 
+const pot_keys: List<shortcuts.Command<Pattern>> = Pattern.all.map(pattern => {
+  shortcuts.Command { id: pattern, label: pattern.label, keys: "{Int(pattern) + 1}" }
+})
+
 view Page() {
-  <div class="page light">
+  var listener = shortcuts.Listener()
+
+  fn press(key: KeyEvent) {
+    if not key.repeat and @listener.press(key, pot_keys) is some(pattern) { show.paint(pattern) }
+  }
+
+  <div class="page light" on.keydown={press(event)}>
     <CoatTiles/>
     <header class="masthead">
       <h1>"Dapples " <i>"for the"</i> " Parade"</h1>

@@ -1,5 +1,6 @@
 // The game that's on the page, and the page's own moves in it.
 import random
+import ./rules/pattern { Pattern }
 import ./game { Cast, Game }
 import ./lineup
 
@@ -13,16 +14,25 @@ pub var is_open = false
 // Counts the games, so that whatever belongs to one can start afresh with the next.
 pub var round = 0
 
+// The pattern that the painter last tried to give the waiting horse, if that wasn't allowed.
+pub var refused: Pattern? = none
+
 pub live turn = @game.turn()
 pub live performers = lineup.as_painted(@game.parade)
 
 pub fn start(cast: Cast) {
   @game = Game(cast)
   @is_open = true
+  @refused = none
   @round += 1
 }
 
 pub fn leave() { @is_open = false }
+
+pub fn paint(pattern: Pattern) {
+  if not @is_open or not @game.person_may_paint() { return }
+  @refused = if @game.paint(pattern) { none } else { pattern }
+}
 
 task play_for_the_page {
   run while @is_open and @game.page_may_move()

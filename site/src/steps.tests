@@ -9,3 +9,8 @@ pub fn bars(tab: BrowserTab) -> List<Text> {
 }
 
 pub fn ring(tab: BrowserTab) -> Text { tab.attribute(css(".ring"), "aria-label") else "" }
+
+// The prompt's heading and the line below it.
+pub fn prompt(tab: BrowserTab) -> List<Text> { tab.texts(css(".words h2, .words p")) }
+
+pub fn tally(tab: BrowserTab) -> List<Text> { tab.texts(css(".tally dd")) }

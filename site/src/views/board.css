@@ -49,26 +49,10 @@
   background: #f6e7c5;
 }
 
-.pot {
-  display: flex;
-  align-items: center;
-  gap: 9px;
-  width: 100%;
-  height: var(--row-height);
-  padding: 0 6px;
-  font-size: 0.9rem;
-  font-weight: 600;
+.board :global(.band) {
+  top: 0;
+  bottom: 0;
+  border-inline: 1px dashed #33202f73;
+  background: #f3c14f2b;
+  pointer-events: none;
 }
-
-.paint {
-  position: relative;
-  flex: none;
-  width: 28px;
-  height: 28px;
-  border: 1.5px solid var(--ink);
-  border-radius: 50%;
-  transition: opacity 0.3s, scale 0.3s;
-}
-
-.sealed { font-weight: 400; color: var(--soft-ink) }
-.sealed .paint { opacity: 0.4; scale: 0.8 }

@@ -1,8 +1,10 @@
 // The chart of the parade: the gate where horses arrive, and then a row for each pattern.
-import ../art/coats { Swatch }
+import ./pots { Offers, Pot }
+import ../rules/stay { Stay }
 import ../rules/pattern { Pattern }
+import ../lineup { Performer }
 import ../show
-import ./timeline { Axis, Bar, Crowds }
+import ./timeline { Axis, Bar, Crowds, Span }
 
 pub view Board() {
   <div class="board">
@@ -17,17 +19,21 @@ pub view Board() {
       <div class="track">
         <div class="gate"></div>
         <Crowds lineup={show.performers}/>
+        if show.game.parade.waiting is some(stay) { <Band stay={stay}/> }
         <div role="list" aria-label="Horses">
-          for horse in show.performers { <Bar horse={horse}/> }
+          for horse in show.performers {
+            <Bar horse={horse} is_marked={is_in_the_way(horse)}/>
+          }
         </div>
+        if show.game.person_may_paint() { <Offers/> }
       </div>
     </div>
   </div>
 }
 
-view Pot(pattern: Pattern) {
-  <div class="pot" class.sealed={not show.game.parade.is_worn(pattern)}>
-    <span class="paint"><Swatch coat={pattern}/></span>
-    <span class="name">{pattern.label}</span>
-  </div>
+// Marks a stay's minutes from the top of the chart to the bottom.
+view Band(stay: Stay) { <Span stay={stay} class="band">""</Span> }
+
+fn is_in_the_way(horse: Performer) -> Bool {
+  horse.coat is not none and show.game.parade.waiting is some(stay) and stay.meets(horse.stay)
 }

@@ -1,7 +1,12 @@
 .programme {
   display: grid;
-  gap: 20px;
+  grid-template-columns: 1fr 1fr;
+  gap: 18px 32px;
   padding: 22px 28px 24px;
+}
+
+.pitch, footer {
+  grid-column: 1 / -1;
 }
 
 .pitch {
@@ -22,3 +27,46 @@ footer {
   justify-content: center;
   gap: 10px;
 }
+
+section {
+  display: grid;
+  align-content: start;
+  gap: 8px;
+}
+
+h2 {
+  margin: 0;
+  font: 700 1.3rem / 1.1 var(--font-heading);
+}
+
+section > p {
+  margin: -2px 0 2px;
+  font-size: 0.92rem;
+  color: var(--soft-ink);
+}
+
+.opponent {
+  display: flex;
+  align-items: center;
+  gap: 12px;
+  min-height: 62px;
+  padding: 4px 14px 4px 10px;
+  border: 1.5px solid var(--rule);
+  border-radius: 12px;
+  background: #fffdf8;
+  text-align: start;
+  transition: border-color 0.15s, translate 0.15s;
+}
+
+.opponent:hover {
+  border-color: var(--red);
+  translate: 0 -1px;
+}
+
+.billing {
+  flex: 1;
+  display: grid;
+}
+
+.billing b { font: 700 1.02rem var(--font-heading) }
+.billing small { font-size: 0.85rem; color: var(--soft-ink) }

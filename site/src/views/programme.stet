@@ -2,6 +2,7 @@
 import ../game { Cast }
 import ../lineup { Performer }
 import ../rules/stay { Stay }
+import ../players/ringmasters { Ringmaster }
 import ../show
 import ./ring { Ring }
 
@@ -20,10 +21,23 @@ pub view Programme() {
       "Horses that meet in the ring must wear different coats, and only three fit at once. "
       <em>"So how could a parade ever need seven patterns?"</em>
     </p>
+    <section>
+      <h2>"Be the painter"</h2>
+      <p>"Paint each horse the moment it's sent, in as few patterns as you can."</p>
+      for ringmaster in Ringmaster.all {
+        <Opponent name={ringmaster.label} habit={ringmaster.habit} cast={Cast { ringmaster }}/>
+      }
+    </section>
     <footer>
       <button on.click={show.start(Cast { ringmaster: :grand, painter: :whimsical })}>
         "Watch the page play itself"
       </button>
     </footer>
   </div>
+}
+
+view Opponent(name: Str, habit: Str, cast: Cast) {
+  <button class="plain opponent" aria-label="Play against {name}" on.click={show.start(cast)}>
+    <span class="billing"><b>{name}</b><small>{habit}</small></span>
+  </button>
 }

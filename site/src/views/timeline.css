@@ -58,3 +58,7 @@
   font-size: 0.7rem;
   line-height: 1.35;
 }
+
+.bar.marked {
+  box-shadow: 0 0 0 1.5px var(--paper), 0 0 0 4px var(--red);
+}

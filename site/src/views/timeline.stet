@@ -37,10 +37,11 @@ pub view Crowds(lineup: [Performer]) {
 }
 
 // A horse's bar. It lies in its pattern's row, or in the gate while it has none.
-pub view Bar(horse: Performer) {
+pub view Bar(horse: Performer, is_marked: Bool) {
   <Span
     stay={horse.stay}
     class="bar row-{horse.coat?.name else "gate"}"
+    class.marked={is_marked}
     role="listitem"
     title={describe(horse)}
   >

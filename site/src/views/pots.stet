@@ -1,0 +1,50 @@
+// The two ways to choose a pattern: by its pot, or by its row in the chart.
+import ../art/coats { Swatch }
+import ../rules/pattern { Pattern }
+import ../show
+import ./timeline { Span }
+
+fn is_blocked(pattern: Pattern) -> Bool {
+  show.game.parade.waiting is some(stay) and show.game.parade.clashes(stay, pattern)
+}
+
+// A pot is never disabled outright, since it would lose the keyboard's focus between turns.
+pub view Pot(pattern: Pattern) {
+  live is_offered = show.game.person_may_paint() and not is_blocked(pattern)
+
+  <button
+    class="plain pot"
+    class.sealed={not show.game.parade.is_worn(pattern)}
+    class.offered={@is_offered}
+    aria-label={pattern.label}
+    aria-description={
+      if is_blocked(pattern) { "Worn by a horse that this one meets" } else { none }
+    }
+    on.click={show.paint(pattern)}
+  >
+    <span class="paint"><Swatch coat={pattern}/></span>
+    <span class="name">{pattern.label}</span>
+    if @is_offered { <kbd>{Int(pattern) + 1}</kbd> }
+  </button>
+}
+
+// Shows, in each row, how the waiting horse would look there or that it can't go there.
+pub view Offers() {
+  stay = show.game.parade.waiting else return
+
+  for pattern in Pattern.all {
+    <div
+      class="offer row-{pattern.name}"
+      class.blocked={is_blocked(pattern)}
+      aria-hidden="true"
+      on.click={show.paint(pattern)}
+    >
+      if not is_blocked(pattern) {
+        <Span stay={stay} class="ghost">
+          <Swatch coat={pattern}/>
+          if not show.game.parade.is_worn(pattern) { <b>"+1"</b> }
+        </Span>
+      }
+    </div>
+  }
+}

@@ -1,0 +1,61 @@
+import test_tabs { BrowserTab, css, open_tab, wait }
+import ../steps { bars, prompt, ring, tally }
+
+with test_tabs
+
+// The Great Trotter's schedule has no chance in it, so these tests know what he'll send.
+fn against_trotter(patterns: [Str]) -> BrowserTab {
+  tab = open_tab("/")
+  tab.click("Play against The Great Trotter")
+  wait(1s)
+  for pattern in patterns {
+    tab.click(pattern)
+    wait(1s)
+  }
+
+  tab
+}
+
+test "a horse can be painted by its pot, by its row or by a key" {
+  tab = against_trotter([])
+  expect prompt(tab) == ["Paint Apple, who stays from 2 to 3", "Meets no other horse."]
+  expect ring(tab) == "In the ring: Apple in no pattern" and tally(tab) == ["1 of 36", "0"]
+  tab.click("Hearts")
+  wait(1s)
+  tab.click(css(".offer.row-moons"))
+  wait(1s)
+  tab.press("4")
+  expect bars(tab) == ["Apple, 2 to 3, Hearts", "Biscuit, 4 to 5, Moons", "Clover, 6 to 7, Hearts"]
+  expect tally(tab) == ["3 of 36", "2"]
+  expect tab.texts(css(".pot:not(.sealed) .name")) == ["Hearts", "Moons"]
+}
+
+test "a pattern that the horse meets is refused, with the reason" {
+  tab = against_trotter(["Hearts", "Moons", "Stars"])
+  expect prompt(tab)[1] == "Meets Stars, Hearts and Moons. That forces a new pattern!"
+  expect tab.texts(css(".pot.offered .name")) == ["Dapple", "Leopard", "Harlequin", "Daisies"]
+  expect tab.texts(css(".ghost")) == ["+1", "+1", "+1", "+1"]
+  tab.click("Moons")
+  expect prompt(tab)[1] == "Domino meets Biscuit, who already wears Moons."
+  expect bars(tab)[3] == "Domino, 2 to 7, unpainted"
+  tab.click("Dapple")
+  wait(1s)
+  expect prompt(tab) == ["Paint Ember, who stays from 8 to 9", "Meets no other horse."]
+}
+
+test "choosing again doesn't repaint a horse, or paint the next one unseen" {
+  tab = against_trotter([])
+  tab.double_click("Stars")
+  tab.click("Moons")
+  tab.press("2")
+  wait(1s)
+  expect bars(tab) == ["Apple, 2 to 3, Stars", "Biscuit, 4 to 5, unpainted"]
+}
+
+test "the pots do nothing while the page is the painter" {
+  tab = open_tab("/")
+  tab.click("Watch the page play itself")
+  wait(1s)
+  tab.click("Moons")
+  expect prompt(tab)[0] == "Pip is painting Apple…" and bars(tab) == ["Apple, 2 to 3, unpainted"]
+}

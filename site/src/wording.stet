@@ -1,0 +1,31 @@
+// What the page says about a game.
+import ./lineup { name_of }
+import ./rules/parade { Parade }
+import ./rules/pattern { Pattern }
+import ./rules/stay { Stay }
+
+// Joins words as in "Apple, Biscuit and Clover".
+pub fn listed(words: [Text]) -> Text {
+  if words.size < 2 { return words.join("") }
+  "{words[..words.size - 1].join(", ")} and {words[words.size - 1]}"
+}
+
+// The name of the horse that's waiting, or else of the next one to be sent.
+pub fn next_name(parade: Parade) -> Text { name_of(parade.horses.size) }
+
+// Says which patterns a stay meets, and whether that leaves the painter any that's already open.
+pub fn company(parade: Parade, stay: Stay) -> Text {
+  met = Pattern.all.filter(pattern => parade.clashes(stay, pattern))
+  if met.is_empty() { return "Meets no other horse." }
+  meets = "Meets {listed(met.map(pattern => "{pattern.label}"))}."
+  if met.size == parade.patterns_used() { "{meets} That forces a new pattern!" } else { meets }
+}
+
+// Says why the waiting horse can't have this pattern.
+pub fn clash(parade: Parade, pattern: Pattern) -> Text? {
+  stay = try parade.waiting
+  other = try parade.horses.find_where(horse => horse.pattern == pattern and horse.stay.meets(stay))
+  "{next_name(parade)} meets {name_of(other)}, who already wears {pattern.label}."
+}
+
+expect listed([]) == "" and listed(["a"]) == "a" and listed(["a", "b", "c"]) == "a, b and c"

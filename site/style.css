@@ -56,6 +56,14 @@ body {
   background: #ffffff1f;
 }
 
+.paper button:not(.plain, .primary, [aria-pressed]) {
+  background: #f3e4c2;
+}
+
+.paper button:not(.plain, .primary, [aria-pressed], :disabled):hover {
+  background: #ecd6a5;
+}
+
 .tent {
   padding: 0;
   border-radius: 16px;

@@ -1,6 +1,7 @@
 import widgets/shortcuts
 import ./art/coats { CoatTiles }
 import ./rules/pattern { Pattern }
+import ./views/sketch
 import ./show
 import ./views/play { Play }
 import ./views/programme { Programme }
@@ -13,6 +14,7 @@ view Page() {
   var listener = shortcuts.Listener()
 
   fn press(key: KeyEvent) {
+    if key.key == "Escape" { sketch.rub_out() }
     if not key.repeat and @listener.press(key, pot_keys) is some(pattern) { show.paint(pattern) }
   }
 

@@ -1,5 +1,6 @@
 // The game that's on the page, and the page's own moves in it.
 import random
+import ./rules/stay { Stay }
 import ./rules/pattern { Pattern }
 import ./game { Cast, Game }
 import ./lineup
@@ -29,10 +30,17 @@ pub fn start(cast: Cast) {
 
 pub fn leave() { @is_open = false }
 
+// Returns false if the horse can't be sent.
+pub fn send(stay: Stay) -> Bool { @game.send(stay) }
+
+pub fn close() { @game.close() }
+
 pub fn paint(pattern: Pattern) {
   if not @is_open or not @game.person_may_paint() { return }
   @refused = if @game.paint(pattern) { none } else { pattern }
 }
+
+pub fn fresh_rng() -> random.Rng { random.new(Random.bytes(8).load_le64(0)) }
 
 task play_for_the_page {
   run while @is_open and @game.page_may_move()
@@ -40,7 +48,7 @@ task play_for_the_page {
 
   loop {
     await sleep(if @turn == :painter { painter_pause } else { ringmaster_pause })
-    var rng = random.new(Random.bytes(8).load_le64(0))
+    var rng = fresh_rng()
     @game.play_page(edit rng)
   }
 }

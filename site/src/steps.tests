@@ -1,5 +1,5 @@
 // Things that a person does and sees, for the page tests.
-import test_tabs { BrowserTab, css }
+import test_tabs { BrowserTab, css, open_tab, wait }
 
 // Each horse on the chart, as "Apple, 0 to 5, Stars".
 pub fn bars(tab: BrowserTab) -> List<Text> {
@@ -14,3 +14,18 @@ pub fn ring(tab: BrowserTab) -> Text { tab.attribute(css(".ring"), "aria-label")
 pub fn prompt(tab: BrowserTab) -> List<Text> { tab.texts(css(".words h2, .words p")) }
 
 pub fn tally(tab: BrowserTab) -> List<Text> { tab.texts(css(".tally dd")) }
+
+pub fn open_game(button: Str) -> BrowserTab {
+  tab = open_tab("/")
+  tab.click(button)
+  tab
+}
+
+// Sends a horse with the slider, which needs no layout, and waits for the page to paint it.
+pub fn send(tab: BrowserTab, enters: Int, leaves: Int) {
+  tab.type("Enters", "0")
+  tab.type("Leaves", "{leaves}")
+  tab.type("Enters", "{enters}")
+  tab.click("Send in")
+  wait(700ms)
+}

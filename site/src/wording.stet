@@ -1,6 +1,6 @@
 // What the page says about a game.
 import ./lineup { name_of }
-import ./rules/parade { Parade }
+import ./rules/parade { Parade, ring_capacity }
 import ./rules/pattern { Pattern }
 import ./rules/stay { Stay }
 
@@ -19,6 +19,17 @@ pub fn company(parade: Parade, stay: Stay) -> Text {
   if met.is_empty() { return "Meets no other horse." }
   meets = "Meets {listed(met.map(pattern => "{pattern.label}"))}."
   if met.size == parade.patterns_used() { "{meets} That forces a new pattern!" } else { meets }
+}
+
+// Says where a stay would overfill the ring, if it would.
+pub fn overcrowding(parade: Parade, stay: Stay) -> Text? {
+  for minute in stay.enters..stay.leaves {
+    if parade.crowd(minute) == ring_capacity {
+      return "The ring already holds three from {minute} to {minute + 1}. Keep out of the red."
+    }
+  }
+
+  none
 }
 
 // Says why the waiting horse can't have this pattern.

@@ -49,10 +49,23 @@
   background: #f6e7c5;
 }
 
-.board :global(.band) {
+.band {
   top: 0;
   bottom: 0;
   border-inline: 1px dashed #33202f73;
   background: #f3c14f2b;
   pointer-events: none;
+}
+
+.sketch {
+  top: 7px;
+  height: calc(var(--row-height) - 8px);
+  border: 2px dashed var(--ink);
+  border-radius: 8px;
+  background: #fffdf8;
+}
+
+.sketch.crowded {
+  border-color: var(--red);
+  background: repeating-linear-gradient(135deg, #b8283a59 0 5px, #fffdf8 0 10px);
 }

@@ -3,6 +3,7 @@ import ./pots { Offers, Pot }
 import ../rules/stay { Stay }
 import ../rules/pattern { Pattern }
 import ../lineup { Performer }
+import ./sketch
 import ../show
 import ./timeline { Axis, Bar, Crowds, Span }
 
@@ -26,7 +27,12 @@ pub view Board() {
           }
         </div>
         if show.game.person_may_paint() { <Offers/> }
+        if sketch.is_allowed {
+          if sketch.stay is some(stay) { <Sketch stay={stay}/> }
+          <sketch.Pad/>
+        }
       </div>
+      if show.game.cast.ringmaster is none and not show.game.is_over() { <sketch.Handles/> }
     </div>
   </div>
 }
@@ -34,6 +40,13 @@ pub view Board() {
 // Marks a stay's minutes from the top of the chart to the bottom.
 view Band(stay: Stay) { <Span stay={stay} class="band">""</Span> }
 
+view Sketch(stay: Stay) {
+  <Band stay={stay}/>
+  <Span stay={stay} class="sketch" class.crowded={not sketch.fits}>""</Span>
+}
+
+// Whether the horse that's waiting, or else the one that's being sketched, meets this one.
 fn is_in_the_way(horse: Performer) -> Bool {
-  horse.coat is not none and show.game.parade.waiting is some(stay) and stay.meets(horse.stay)
+  newcomer = show.game.parade.waiting else sketch.stay else return false
+  horse.coat is not none and newcomer.meets(horse.stay)
 }

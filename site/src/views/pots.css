@@ -1,6 +1,7 @@
 .pot {
   display: flex;
   align-items: center;
+  justify-content: flex-start;
   gap: 9px;
   width: 100%;
   height: var(--row-height);
@@ -40,7 +41,7 @@ kbd {
 .offer.blocked { cursor: not-allowed }
 .offer:not(.blocked):hover { background: #f3c14f2e }
 
-.ghost {
+.preview {
   top: 4px;
   bottom: 4px;
   display: grid;
@@ -50,10 +51,10 @@ kbd {
   background: var(--paper);
 }
 
-.ghost :global(.swatch) { opacity: 0.3; transition: opacity 0.15s }
+.preview :global(.swatch) { opacity: 0.3; transition: opacity 0.15s }
 .offer:hover :global(.swatch) { opacity: 0.9 }
 
-.ghost b {
+.preview b {
   position: relative;
   font-size: 0.75rem;
 }

@@ -36,11 +36,11 @@ pub view Offers() {
     <div
       class="offer row-{pattern.name}"
       class.blocked={is_blocked(pattern)}
-      aria-hidden="true"
+      role="presentation"
       on.click={show.paint(pattern)}
     >
       if not is_blocked(pattern) {
-        <Span stay={stay} class="ghost">
+        <Span stay={stay} class="preview" aria-hidden="true">
           <Swatch coat={pattern}/>
           if not show.game.parade.is_worn(pattern) { <b>"+1"</b> }
         </Span>

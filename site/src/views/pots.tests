@@ -34,7 +34,7 @@ test "a pattern that the horse meets is refused, with the reason" {
   tab = against_trotter(["Hearts", "Moons", "Stars"])
   expect prompt(tab)[1] == "Meets Stars, Hearts and Moons. That forces a new pattern!"
   expect tab.texts(css(".pot.offered .name")) == ["Dapple", "Leopard", "Harlequin", "Daisies"]
-  expect tab.texts(css(".ghost")) == ["+1", "+1", "+1", "+1"]
+  expect tab.texts(css(".preview")) == ["+1", "+1", "+1", "+1"]
   tab.click("Moons")
   expect prompt(tab)[1] == "Domino meets Biscuit, who already wears Moons."
   expect bars(tab)[3] == "Domino, 2 to 7, unpainted"

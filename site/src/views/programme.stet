@@ -3,6 +3,7 @@ import ../game { Cast }
 import ../lineup { Performer }
 import ../rules/stay { Stay }
 import ../players/ringmasters { Ringmaster }
+import ../players/painters { Painter }
 import ../show
 import ./ring { Ring }
 
@@ -22,6 +23,13 @@ pub view Programme() {
       <em>"So how could a parade ever need seven patterns?"</em>
     </p>
     <section>
+      <h2>"Be the ringmaster"</h2>
+      <p>"Choose when each horse enters and leaves, and force out every pattern."</p>
+      for painter in Painter.all {
+        <Opponent name={painter.label} habit={painter.habit} cast={Cast { painter }}/>
+      }
+    </section>
+    <section>
       <h2>"Be the painter"</h2>
       <p>"Paint each horse the moment it's sent, in as few patterns as you can."</p>
       for ringmaster in Ringmaster.all {
@@ -29,6 +37,7 @@ pub view Programme() {
       }
     </section>
     <footer>
+      <button on.click={show.start(Cast {})}>"Two players, one screen"</button>
       <button on.click={show.start(Cast { ringmaster: :grand, painter: :whimsical })}>
         "Watch the page play itself"
       </button>

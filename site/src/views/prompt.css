@@ -57,3 +57,13 @@ dd {
 dd small {
   font: 0.8rem var(--font-sans);
 }
+
+.buttons {
+  display: flex;
+  gap: 8px;
+}
+
+.buttons .idle {
+  opacity: 0.4;
+  cursor: not-allowed;
+}

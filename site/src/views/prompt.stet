@@ -1,4 +1,5 @@
 // The strip above the chart, which says whose turn it is and what they can do.
+import ./sketch
 import ../show
 import ../wording
 
@@ -6,20 +7,49 @@ pub view Prompt() {
   <div class="prompt">
     <div class="words" role="status">
       match show.turn {
-        :ringmaster => <Waiting
-          doing="choosing the next stay"
-          who={show.game.cast.ringmaster?.label else "You"}
-        />
+        :ringmaster => <RingmasterTurn/>
         :painter => <PainterTurn/>
         :over(_) => <h2>"The parade is over"</h2>
       }
     </div>
+    if show.game.cast.ringmaster is none and not show.game.is_over() { <RingmasterButtons/> }
     <Tally/>
   </div>
 }
 
 view Waiting(who: Str, doing: Str) {
   <h2 class="waiting">"{who} is {doing}…"</h2>
+}
+
+view RingmasterTurn() {
+  parade = show.game.parade
+
+  if show.game.cast.ringmaster is some(ringmaster) {
+    <Waiting who={ringmaster.label} doing="choosing the next stay"/>
+  } else if sketch.stay is some(stay) {
+    <h2>"{wording.next_name(parade)} would stay from {stay.enters} to {stay.leaves}"</h2>
+    if wording.overcrowding(parade, stay) is some(why) {
+      <p class="trouble">{why}</p>
+    } else {
+      <p>{wording.company(parade, stay)}</p>
+    }
+  } else {
+    <h2>"Drag across the chart to send in {wording.next_name(parade)}"</h2>
+    <p>"A horse that meets every pattern so far forces a new one."</p>
+  }
+}
+
+// These stay focusable between turns, so that a keyboard keeps its place.
+view RingmasterButtons() {
+  <div class="buttons">
+    <button disabled={show.game.parade.horses.is_empty()} on.click={show.close()}>
+      "End parade"
+    </button>
+    <button on.click={sketch.suggest()}>"Suggest"</button>
+    <button class="primary" class.idle={not sketch.fits} on.click={sketch.submit()}>
+      "Send in"
+    </button>
+  </div>
 }
 
 view PainterTurn() {

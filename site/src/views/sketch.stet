@@ -1,0 +1,122 @@
+// The stay that a person is sketching as ringmaster, and the controls that change it.
+import widgets/range_slider { Range, Slider }
+import ../players/ringmasters { Ringmaster }
+import ../rules/stay { Minute, Stay, show_minutes }
+import ../show
+
+// Letting go more than this many pixels above or below the chart sends nothing.
+const reach = 40.0
+const opening_marks = Range { low: 3, high: 9 }
+
+// A drag that's under way. It remembers the sketch that it replaced, in case it's interrupted.
+data Grip { pointer: Int, anchor: Int, replaced: Stay? }
+
+var marks = opening_marks
+var is_shown = false
+var grip: Grip? = none
+
+pub live stay = if @is_shown { stay_between(@marks.low, @marks.high) } else { none }
+pub live fits = @stay is some(stay) and show.game.parade.has_room_for(stay)
+
+// A person may sketch the next stay while the page is still painting the last.
+pub live is_allowed =
+  show.game.cast.ringmaster is none and not show.game.is_over() and not show.game.person_may_paint()
+
+task start_afresh {
+  restart on show.round
+
+  @marks = opening_marks
+  @grip = none
+  @is_shown = false
+}
+
+fn stay_between(enters: Minute, leaves: Minute) -> Stay? {
+  if enters < leaves { Stay { enters, leaves } } else { none }
+}
+
+fn draw(next: Stay?) {
+  @is_shown = next is not none
+  if next is some(drawn) { @marks = Range { low: drawn.enters, high: drawn.leaves } }
+}
+
+pub fn submit() {
+  if @grip is none and @stay is some(stay) and show.send(stay) { @is_shown = false }
+}
+
+pub fn suggest() {
+  if not show.game.person_may_send() { return }
+  var rng = show.fresh_rng()
+  draw(Ringmaster.sly.choose(show.game.parade, edit rng))
+}
+
+pub fn rub_out() {
+  @grip = none
+  @is_shown = false
+}
+
+fn minute_under(pointer: PointerEvent) -> Int {
+  (pointer.x * F64(show_minutes) / pointer.width).floor().to_int_clamped(0, show_minutes - 1)
+}
+
+fn press(pointer: PointerEvent) {
+  if pointer.button != 0 or @grip is not none { return }
+  @grip = Grip { pointer: pointer.id, anchor: minute_under(pointer), replaced: @stay }
+  stretch(pointer)
+}
+
+fn grip_of(pointer: PointerEvent) -> Grip? {
+  if @grip?.pointer == pointer.id { @grip } else { none }
+}
+
+fn stretch(pointer: PointerEvent) {
+  anchor = grip_of(pointer)?.anchor else return
+  minute = minute_under(pointer)
+  draw(stay_between(min(anchor, minute), max(anchor, minute) + 1))
+}
+
+// A finger is too blunt to be trusted with a move that can't be undone, so it only sketches.
+fn release(pointer: PointerEvent) {
+  if grip_of(pointer) is none { return }
+  @grip = none
+  if not pointer.touch and -reach <= pointer.y <= pointer.height + reach { submit() }
+}
+
+fn interrupt(pointer: PointerEvent) {
+  held = grip_of(pointer) else return
+  @grip = none
+  draw(held.replaced)
+}
+
+// Lies over the whole chart, and takes the drags.
+pub view Pad() {
+  <svg
+    class="pad"
+    viewBox="0 0 {show_minutes} 1"
+    preserveAspectRatio="none"
+    aria-hidden="true"
+    on.pointerdown={press(event)}
+    on.pointermove={stretch(event)}
+    on.pointerup={release(event)}
+    on.pointercancel={interrupt(event)}
+  >
+    for minute in 0..show_minutes { <rect x={minute} width="1" height="1"/> }
+  </svg>
+}
+
+// Sketches with the keyboard, and makes fine changes on a small screen.
+pub view Handles() {
+  <div
+    class="handles"
+    class.idle={not @is_shown}
+    on.input={@is_shown = true}
+    on.keydown.enter={if @is_shown { submit() } else { @is_shown = true }}
+  >
+    <Slider
+      aria-label="The next stay"
+      low_label="Enters"
+      high_label="Leaves"
+      max={show_minutes}
+      value={edit @marks}
+    />
+  </div>
+}

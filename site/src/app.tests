@@ -1,5 +1,5 @@
-import test_tabs { css, open_tab, wait }
-import ./steps { bars, ring }
+import test_tabs { becomes_true, css, open_tab, wait }
+import ./steps { bars, prompt, ring }
 
 with test_tabs
 
@@ -15,6 +15,6 @@ test "the page plays both roles, a move at a time, until seven patterns are open
   wait(500ms)
   expect bars(tab) == ["Apple, 2 to 3, Dapple"] and ring(tab) == "In the ring: Apple in Dapple"
   expect tab.count(css(".pot.sealed")) == 6
-  wait(50s)
-  expect tab.count(css(".pot.sealed")) == 0
+  expect becomes_true(50s, () => tab.count(css(".pot.sealed")) == 0)
+  expect prompt(tab)[0] == "The paintbox is empty! Pip used 7 patterns."
 }

@@ -2,7 +2,8 @@
 import ./game { full_stable }
 import ./rules/parade { Parade }
 import ./rules/pattern { Pattern }
-import ./rules/stay { Stay }
+import ./rules/stay { Stay, show_minutes }
+import ./rules/hindsight { repaint }
 
 const names: List<Text> = [
   "Apple", "Biscuit", "Clover", "Domino", "Ember", "Fable", "Ginger", "Hazel", "Indigo", "Juniper",
@@ -15,8 +16,8 @@ expect names.size == full_stable
 
 pub fn name_of(number: Int) -> Text { names[number] }
 
-// A horse with no coat is waiting for the painter.
-pub data Performer { key number: Int, stay: Stay, coat: Pattern? }
+// A horse with no coat is waiting to be painted. After a game, `former` is the coat that it had.
+pub data Performer { key number: Int, stay: Stay, coat: Pattern?, former: Pattern? = none }
 
 pub fn Performer.name(self) -> Text { name_of(@number) }
 
@@ -31,6 +32,16 @@ pub fn as_painted(parade: Parade) -> List<Performer> {
   }
 
   lineup
+}
+
+// The parade with hindsight. Horses that enter after the minute `until` have only been washed.
+pub fn repainted(parade: Parade, until: Int = show_minutes) -> List<Performer> {
+  coats = repaint(parade)
+  List.filled_by(parade.horses.size, number => {
+    horse = parade.horses[number]
+    coat = if horse.stay.enters <= until { some(coats[number]) } else { none }
+    Performer { number, stay: horse.stay, coat, former: horse.pattern }
+  })
 }
 
 // The horses that are in the ring at this minute, with the one that entered first in the lead.

@@ -1,7 +1,9 @@
 // What the page says about a game.
-import ./lineup { name_of }
+import ./game { Ending, Game }
+import ./lineup { as_painted, in_ring, name_of }
+import ./rules/hindsight { peak, repaint }
 import ./rules/parade { Parade, ring_capacity }
-import ./rules/pattern { Pattern }
+import ./rules/pattern { Pattern, variety }
 import ./rules/stay { Stay }
 
 // Joins words as in "Apple, Biscuit and Clover".
@@ -25,7 +27,7 @@ pub fn company(parade: Parade, stay: Stay) -> Text {
 pub fn overcrowding(parade: Parade, stay: Stay) -> Text? {
   for minute in stay.enters..stay.leaves {
     if parade.crowd(minute) == ring_capacity {
-      return "The ring already holds three from {minute} to {minute + 1}. Keep out of the red."
+      return "The ring already holds three in minute {minute}. Keep out of the red."
     }
   }
 
@@ -37,6 +39,32 @@ pub fn clash(parade: Parade, pattern: Pattern) -> Text? {
   stay = try parade.waiting
   other = try parade.horses.find_where(horse => horse.pattern == pattern and horse.stay.meets(stay))
   "{next_name(parade)} meets {name_of(other)}, who already wears {pattern.label}."
+}
+
+table reason(ending: Ending) -> Str {
+  :all_patterns => "The paintbox is empty!"
+  :stable_empty => "That was the last horse."
+  :ring_full    => "The ring is full."
+  :closed       => "The parade is over."
+}
+
+pub fn outcome(game: Game, ending: Ending) -> Text {
+  who = match (game.cast.ringmaster, game.cast.painter) {
+    (none, some(_)) => "You forced"
+    (some(_), none) => "You used"
+    (_, painter) => "{painter?.label else "The painter"} used"
+  }
+
+  "{reason(ending)} {who} {game.parade.patterns_used().with_noun("pattern", "patterns")}."
+}
+
+// Says how many patterns were really needed, and names the horses that show it.
+pub fn hindsight(parade: Parade) -> Text {
+  needed = variety(repaint(parade))
+  if needed <= 1 { return "No two horses meet, so with hindsight 1 is enough." }
+  minute = peak(parade.horses).minute
+  together = listed(in_ring(as_painted(parade), minute).map(horse => horse.name()))
+  "With hindsight {needed} are enough. No fewer will do, since {together} meet in minute {minute}."
 }
 
 expect listed([]) == "" and listed(["a"]) == "a" and listed(["a", "b", "c"]) == "a, b and c"

@@ -69,3 +69,10 @@
   border-color: var(--red);
   background: repeating-linear-gradient(135deg, #b8283a59 0 5px, #fffdf8 0 10px);
 }
+
+/* The bars are stacked among themselves, and under whatever takes the pointer. */
+.bars {
+  position: absolute;
+  inset: 0;
+  isolation: isolate;
+}

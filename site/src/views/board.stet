@@ -5,35 +5,49 @@ import ../rules/pattern { Pattern }
 import ../lineup { Performer }
 import ./sketch
 import ../show
-import ./timeline { Axis, Bar, Crowds, Span }
+import ./timeline { Axis, Bar, Crowds, Span, Trace }
+import ../finale
+import ./review { Review, Scrubber }
 
 pub view Board() {
   <div class="board">
     <div class="legend">
       <p class="minutes">"Minute"</p>
-      <p class="gate-label">"At the gate"</p>
+      <p class="gate-label">
+        if not show.game.is_over() { "At the gate" }
+      </p>
       <p class="crowd-label">"In the ring"</p>
       for pattern in Pattern.all { <Pot pattern={pattern}/> }
     </div>
     <div>
       <Axis/>
-      <div class="track">
-        <div class="gate"></div>
-        <Crowds lineup={show.performers}/>
-        if show.game.parade.waiting is some(stay) { <Band stay={stay}/> }
-        <div role="list" aria-label="Horses">
-          for horse in show.performers {
-            <Bar horse={horse} is_marked={is_in_the_way(horse)}/>
-          }
-        </div>
-        if show.game.person_may_paint() { <Offers/> }
-        if sketch.is_allowed {
-          if sketch.stay is some(stay) { <Sketch stay={stay}/> }
-          <sketch.Pad/>
-        }
-      </div>
-      if show.game.cast.ringmaster is none and not show.game.is_over() { <sketch.Handles/> }
+      <Track/>
+      if show.game.is_over() {
+        <Scrubber/>
+      } else if show.game.cast.ringmaster is none {
+        <sketch.Handles/>
+      }
     </div>
+  </div>
+}
+
+view Track() {
+  <div class="track">
+    <div class="gate"></div>
+    <Crowds lineup={show.performers}/>
+    if show.game.parade.waiting is some(stay) { <Band stay={stay}/> }
+    for horse in finale.performers { <Trace horse={horse}/> }
+    <div class="bars" role="list" aria-label="Horses">
+      for horse in finale.performers { <Bar horse={horse} is_marked={is_in_the_way(horse)}/> }
+    </div>
+    if show.game.is_over() {
+      <Review/>
+    } else if show.game.person_may_paint() {
+      <Offers/>
+    } else if show.game.cast.ringmaster is none {
+      if sketch.stay is some(stay) { <Sketch stay={stay}/> }
+      <sketch.Pad/>
+    }
   </div>
 }
 
@@ -47,6 +61,7 @@ view Sketch(stay: Stay) {
 
 // Whether the horse that's waiting, or else the one that's being sketched, meets this one.
 fn is_in_the_way(horse: Performer) -> Bool {
+  if show.game.is_over() { return false }
   newcomer = show.game.parade.waiting else sketch.stay else return false
   horse.coat is not none and newcomer.meets(horse.stay)
 }

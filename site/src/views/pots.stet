@@ -1,6 +1,7 @@
 // The two ways to choose a pattern: by its pot, or by its row in the chart.
 import ../art/coats { Swatch }
 import ../rules/pattern { Pattern }
+import ../finale
 import ../show
 import ./timeline { Span }
 
@@ -14,7 +15,7 @@ pub view Pot(pattern: Pattern) {
 
   <button
     class="plain pot"
-    class.sealed={not show.game.parade.is_worn(pattern)}
+    class.sealed={finale.performers.all(horse => horse.coat != some(pattern))}
     class.offered={@is_offered}
     aria-label={pattern.label}
     aria-description={

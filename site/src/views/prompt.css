@@ -54,6 +54,10 @@ dd {
   font: 700 1.55rem / 1.15 var(--font-heading);
 }
 
+.hindsight dd {
+  color: var(--red);
+}
+
 dd small {
   font: 0.8rem var(--font-sans);
 }

@@ -1,5 +1,7 @@
 // The strip above the chart, which says whose turn it is and what they can do.
 import ./sketch
+import ../rules/hindsight { repaint }
+import ../rules/pattern { variety }
 import ../show
 import ../wording
 
@@ -9,10 +11,17 @@ pub view Prompt() {
       match show.turn {
         :ringmaster => <RingmasterTurn/>
         :painter => <PainterTurn/>
-        :over(_) => <h2>"The parade is over"</h2>
+        :over(ending) => {
+          <h2>{wording.outcome(show.game, ending)}</h2>
+          <p>{wording.hindsight(show.game.parade)}</p>
+        }
       }
     </div>
-    if show.game.cast.ringmaster is none and not show.game.is_over() { <RingmasterButtons/> }
+    if show.game.is_over() {
+      <button class="primary" on.click={show.start(show.game.cast)}>"Play again"</button>
+    } else if show.game.cast.ringmaster is none {
+      <RingmasterButtons/>
+    }
     <Tally/>
   </div>
 }
@@ -75,5 +84,8 @@ view Tally() {
       <dd>{show.performers.size} <small>" of {show.game.cast.horses()}"</small></dd>
     </div>
     <div><dt>"Patterns"</dt><dd>{show.game.parade.patterns_used()}</dd></div>
+    if show.game.is_over() {
+      <div class="hindsight"><dt>"Hindsight"</dt><dd>{variety(repaint(show.game.parade))}</dd></div>
+    }
   </dl>
 }

@@ -2,6 +2,7 @@
 import widgets/range_slider { Range, Slider }
 import ../players/ringmasters { Ringmaster }
 import ../rules/stay { Minute, Stay, show_minutes }
+import ./timeline { minute_under }
 import ../show
 
 // Letting go more than this many pixels above or below the chart sends nothing.
@@ -17,10 +18,6 @@ var grip: Grip? = none
 
 pub live stay = if @is_shown { stay_between(@marks.low, @marks.high) } else { none }
 pub live fits = @stay is some(stay) and show.game.parade.has_room_for(stay)
-
-// A person may sketch the next stay while the page is still painting the last.
-pub live is_allowed =
-  show.game.cast.ringmaster is none and not show.game.is_over() and not show.game.person_may_paint()
 
 task start_afresh {
   restart on show.round
@@ -54,10 +51,6 @@ pub fn rub_out() {
   @is_shown = false
 }
 
-fn minute_under(pointer: PointerEvent) -> Int {
-  (pointer.x * F64(show_minutes) / pointer.width).floor().to_int_clamped(0, show_minutes - 1)
-}
-
 fn press(pointer: PointerEvent) {
   if pointer.button != 0 or @grip is not none { return }
   @grip = Grip { pointer: pointer.id, anchor: minute_under(pointer), replaced: @stay }
@@ -87,7 +80,8 @@ fn interrupt(pointer: PointerEvent) {
   draw(held.replaced)
 }
 
-// Lies over the whole chart, and takes the drags.
+// Lies over the whole chart, and takes the drags. It stays while the page is painting, so that
+// a quick ringmaster can begin the next stay.
 pub view Pad() {
   <svg
     class="pad"

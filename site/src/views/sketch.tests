@@ -50,7 +50,7 @@ test "a fourth horse isn't let into the ring" {
   expect (tab.count(css(".crowd.full")), tab.count(css(".crowd .taken"))) == (2, 21)
   drag(tab, 7.5, 5.5)
   tab.click("Send in")
-  expect prompt(tab)[1] == "The ring already holds three from 5 to 6. Keep out of the red."
+  expect prompt(tab)[1] == "The ring already holds three in minute 5. Keep out of the red."
   expect tally(tab) == ["3 of 40", "3"]
   send(tab, 6, 8)
   expect bars(tab)[3] == "Domino, 6 to 8, Dapple"

@@ -40,13 +40,22 @@
 .crowd.full .taken { background: var(--red) }
 .crowd.full { background: #b8283a17 }
 
-.bar {
+.bar, .trace {
   top: calc(var(--top) + 4px);
   height: calc(var(--row-height) - 8px);
-  display: grid;
-  place-content: center;
   border: 1.5px solid var(--ink);
   border-radius: 8px;
+}
+
+.trace {
+  border-style: dashed;
+  opacity: 0.14;
+}
+
+.bar {
+  z-index: 1;
+  display: grid;
+  place-content: center;
   transition: top 0.45s cubic-bezier(0.3, 1.25, 0.6, 1), opacity 0.3s, box-shadow 0.2s;
 }
 
@@ -61,4 +70,9 @@
 
 .bar.marked {
   box-shadow: 0 0 0 1.5px var(--paper), 0 0 0 4px var(--red);
+}
+
+.bar.washed {
+  z-index: 0;
+  opacity: 0.55;
 }

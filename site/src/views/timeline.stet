@@ -6,6 +6,11 @@ import ../rules/stay { Stay, show_minutes }
 
 pub fn percent(minutes: Int) -> F64 { F64(minutes) * 100.0 / F64(show_minutes) }
 
+// The minute that a pointer is over, in an element that's as wide as the show.
+pub fn minute_under(pointer: PointerEvent) -> Int {
+  (pointer.x * F64(show_minutes) / pointer.width).floor().to_int_clamped(0, show_minutes - 1)
+}
+
 // A box that's as wide as a stay, and starts where it does.
 pub view Span(stay: Stay, children: view(), ...div) {
   <div
@@ -36,11 +41,12 @@ pub view Crowds(lineup: [Performer]) {
   </div>
 }
 
-// A horse's bar. It lies in its pattern's row, or in the gate while it has none.
+// A horse's bar. It lies in its pattern's row, or in the gate until it first has one.
 pub view Bar(horse: Performer, is_marked: Bool) {
   <Span
     stay={horse.stay}
-    class="bar row-{horse.coat?.name else "gate"}"
+    class="bar row-{horse.coat?.name else horse.former?.name else "gate"}"
+    class.washed={horse.coat is none and horse.former is not none}
     class.marked={is_marked}
     role="listitem"
     title={describe(horse)}
@@ -48,6 +54,13 @@ pub view Bar(horse: Performer, is_marked: Bool) {
     <Swatch coat={horse.coat}/>
     <b aria-hidden="true">{label(horse)}</b>
   </Span>
+}
+
+// The outline that's left where a horse used to be.
+pub view Trace(horse: Performer) {
+  former = horse.former else return
+
+  <Span stay={horse.stay} class="trace row-{former.name}"><Swatch coat={former}/></Span>
 }
 
 fn label(horse: Performer) -> Text {

@@ -1,0 +1,70 @@
+// What happens after a game: the coats are washed off, and the parade is run and repainted with
+// hindsight. None of it changes the game itself.
+import ./lineup
+import ./rules/hindsight { peak }
+import ./rules/stay { show_minutes }
+import ./show
+
+// At `curtain` the finished parade is left up for a moment, and then the repainting starts itself.
+pub type Phase = curtain | repainting | with_hindsight | as_painted
+
+pub var phase = Phase.curtain
+var playhead = 0
+
+pub live shows_hindsight = @phase is :repainting | :with_hindsight
+
+// The horses and the minute that are on show, both during a game and after it.
+pub live performers = match @phase {
+  :curtain | :as_painted => show.performers
+  :repainting => lineup.repainted(show.game.parade, until: @playhead)
+  :with_hindsight => lineup.repainted(show.game.parade)
+}
+
+pub live minute = if @phase == :curtain { lineup.spotlight(show.performers) } else { @playhead }
+
+task start_afresh {
+  restart on show.round
+
+  @phase = :curtain
+}
+
+task raise_curtain {
+  run while show.is_open and show.game.is_over() and @phase == :curtain
+
+  await sleep(2s)
+  repaint()
+}
+
+task run_parade {
+  run while show.is_open and @phase == :repainting
+
+  loop {
+    await sleep(time_on(@playhead))
+    if @playhead == show_minutes - 1 { break }
+    @playhead += 1
+  }
+
+  // It comes to rest on the crowd that shows why no fewer patterns would do.
+  @playhead = peak(show.game.parade.horses).minute
+  @phase = :with_hindsight
+}
+
+// The parade hurries through the minutes in which no horse enters.
+fn time_on(minute: Int) -> Duration {
+  if show.performers.any(horse => horse.stay.enters == minute) { 480ms } else { 90ms }
+}
+
+pub fn repaint() {
+  @playhead = 0
+  @phase = :repainting
+}
+
+pub fn compare(with_hindsight: Bool) {
+  if @phase is :curtain | :repainting { @playhead = peak(show.game.parade.horses).minute }
+  @phase = if with_hindsight { :with_hindsight } else { :as_painted }
+}
+
+pub fn look_at(minute: Int) {
+  compare(@phase != :as_painted)
+  @playhead = minute
+}

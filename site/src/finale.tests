@@ -1,0 +1,101 @@
+import test_tabs { BrowserTab, css, wait }
+import ./steps { bars, open_game, prompt, ring, send, tally }
+
+with test_tabs
+
+const as_dot_painted: List<Text> = [
+  "Apple, 0 to 2, Dapple",
+  "Biscuit, 6 to 9, Dapple",
+  "Clover, 1 to 4, Leopard",
+  "Domino, 3 to 7, Stars",
+]
+
+const with_hindsight: List<Text> = [
+  "Apple, 0 to 2, Dapple",
+  "Biscuit, 6 to 9, Leopard",
+  "Clover, 1 to 4, Leopard",
+  "Domino, 3 to 7, Dapple",
+]
+
+// Four horses in a chain, which cost Dot three patterns though only two are ever in the ring.
+fn finished_chain() -> BrowserTab {
+  tab = open_game("Play against Dot")
+  for (enters, leaves) in [(0, 2), (6, 9), (1, 4), (3, 7)] { send(tab, enters, leaves) }
+
+  tab.click("End parade")
+  tab
+}
+
+test "the verdict gives both counts, and the horses that prove the lower" {
+  tab = finished_chain()
+  expect tally(tab) == ["4 of 40", "3", "2"]
+  expect prompt(tab) == [
+    "The parade is over. You forced 3 patterns.",
+    "With hindsight 2 are enough. No fewer will do, since Apple and Clover meet in minute 1.",
+  ]
+}
+
+test "the parade is washed and then repainted in order of entry, all by itself" {
+  tab = finished_chain()
+  expect bars(tab) == as_dot_painted
+  wait(2700ms)
+  expect bars(tab) == [
+    "Apple, 0 to 2, Dapple",
+    "Biscuit, 6 to 9, unpainted",
+    "Clover, 1 to 4, Leopard",
+    "Domino, 3 to 7, unpainted",
+  ]
+  wait(10s)
+  expect bars(tab) == with_hindsight
+  expect ring(tab) == "In the ring: Apple in Dapple, Clover in Leopard"
+  expect tab.texts(css(".pot:not(.sealed) .name")) == ["Dapple", "Leopard"]
+}
+
+test "the two paintings can be compared at any minute" {
+  tab = finished_chain()
+  tab.click("As painted")
+  tab.type("Minute in the ring", "6")
+  wait(10s)
+  expect bars(tab) == as_dot_painted
+  expect ring(tab) == "In the ring: Domino in Stars, Biscuit in Dapple"
+  tab.click("With hindsight")
+  expect ring(tab) == "In the ring: Domino in Dapple, Biscuit in Leopard"
+  tab.type("Minute in the ring", "9")
+  expect ring(tab) == "The ring is empty" and tally(tab) == ["4 of 40", "3", "2"]
+}
+
+test "a replay can be cut short" {
+  tab = finished_chain()
+  wait(15s)
+  tab.click("Replay")
+  expect tab.count(css(".bar.washed")) == 3
+  tab.click("With hindsight")
+  expect bars(tab) == with_hindsight
+}
+
+test "playing again in the middle of the repainting starts clean" {
+  tab = finished_chain()
+  wait(3s)
+  tab.click("Play again")
+  send(tab, 10, 12)
+  wait(15s)
+  expect bars(tab) == ["Apple, 10 to 12, Dapple"] and ring(tab) == "In the ring: Apple in Dapple"
+  tab.click("End parade")
+  expect prompt(tab) == [
+    "The parade is over. You forced 1 pattern.",
+    "No two horses meet, so with hindsight 1 is enough.",
+  ]
+}
+
+test "the bars lie over their minutes and in their patterns' rows" {
+  tab = finished_chain()
+  tab.click("As painted")
+  track = tab.bounding_box(css(".track"))
+  domino = tab.bounding_box(css(".bar", text: "Domino"))
+  stars = tab.bounding_box("Stars")
+  expect ((domino.x - track.x) * 36.0 / track.width).round() == 3.0
+  expect (domino.width * 36.0 / track.width).round() == 4.0
+  expect stars.y <= domino.y and domino.y + domino.height <= stars.y + stars.height
+  tab.point_at(css(".lens"), 3.5, 0.5)
+  expect ring(tab) == "In the ring: Clover in Leopard, Domino in Stars"
+}

@@ -1,0 +1,46 @@
+// The controls for looking back over a finished parade.
+import icons { Icon }
+import ../finale
+import ../rules/stay { Stay, show_minutes }
+import ./timeline { Span, minute_under }
+
+// Lies over the chart. Pointing at a minute shows it in the ring, unless the parade is running.
+pub view Review() {
+  live is_resting = finale.phase is :with_hindsight | :as_painted
+
+  <Span stay={Stay { enters: finale.minute, leaves: finale.minute + 1 }} class="playhead">""</Span>
+  <svg
+    class="lens"
+    viewBox="0 0 {show_minutes} 1"
+    preserveAspectRatio="none"
+    aria-hidden="true"
+    on.pointerdown={finale.look_at(minute_under(event))}
+    on.pointermove={if @is_resting { finale.look_at(minute_under(event)) }}
+  ></svg>
+  <div class="controls">
+    <div class="segmented" role="group" aria-label="Painting">
+      <button aria-pressed={not finale.shows_hindsight} on.click={finale.compare(false)}>
+        "As painted"
+      </button>
+      <button aria-pressed={finale.shows_hindsight} on.click={finale.compare(true)}>
+        "With hindsight"
+      </button>
+    </div>
+    <button class="small" aria-label="Replay" on.click={finale.repaint()}>
+      <Icon name={icons.play}/>
+      <span class="wide-only">"Replay"</span>
+    </button>
+  </div>
+}
+
+pub view Scrubber() {
+  <input
+    class="scrubber"
+    type="range"
+    aria-label="Minute in the ring"
+    min="0"
+    max={show_minutes - 1}
+    value={finale.minute}
+    on.input={finale.look_at(value)}
+  />
+}

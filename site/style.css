@@ -72,8 +72,7 @@ body {
 }
 
 .scene {
-  position: relative;
-  height: clamp(190px, 30vh, 270px);
+  height: min(clamp(215px, 30vh, 270px), 22vw);
 }
 
 .paper {

@@ -1,10 +1,9 @@
 // The screen for a game.
-import ../finale
 import ./board { Board }
 import ./prompt { Prompt }
-import ./ring { Ring }
+import ./stage { Stage }
 
 pub view Play() {
-  <div class="scene"><Ring lineup={finale.performers} minute={finale.minute}/></div>
+  <Stage/>
   <div class="paper"><Prompt/><Board/></div>
 }

@@ -1,3 +1,15 @@
+.poster {
+  position: relative;
+}
+
+.hosts {
+  --flourish: running;
+  position: absolute;
+  inset: 24% 8% 4%;
+  display: flex;
+  justify-content: space-between;
+}
+
 .programme {
   display: grid;
   grid-template-columns: 1fr 1fr;
@@ -70,3 +82,4 @@ section > p {
 
 .billing b { font: 700 1.02rem var(--font-heading) }
 .billing small { font-size: 0.85rem; color: var(--soft-ink) }
+.billing i { font-weight: 400; color: var(--soft-ink) }

@@ -1,4 +1,5 @@
 // The first screen, where a person chooses a role and an opponent.
+import ../art/figure { Figure, Look, Portrait, painter_look, ringmaster_look }
 import ../game { Cast }
 import ../lineup { Performer }
 import ../rules/stay { Stay }
@@ -16,24 +17,37 @@ const poster_horses: List<Performer> = [
 ]
 
 pub view Programme() {
-  <div class="scene"><Ring lineup={poster_horses} minute={0}/></div>
+  <div class="scene poster">
+    <Ring lineup={poster_horses} minute={0}/>
+    <div class="hosts"><Figure look={:grand}/><Figure look={:hasty}/></div>
+  </div>
   <div class="paper programme">
     <p class="pitch">
       "Horses that meet in the ring must wear different coats, and only three fit at once. "
-      <em>"So how could a parade ever need seven patterns?"</em>
+      <em>"So how could anyone be forced to use seven patterns?"</em>
     </p>
     <section>
       <h2>"Be the ringmaster"</h2>
       <p>"Choose when each horse enters and leaves, and force out every pattern."</p>
       for painter in Painter.all {
-        <Opponent name={painter.label} habit={painter.habit} cast={Cast { painter }}/>
+        <Opponent
+          look={painter_look(painter)}
+          name={painter.label}
+          habit={painter.habit}
+          cast={Cast { painter }}
+        />
       }
     </section>
     <section>
       <h2>"Be the painter"</h2>
       <p>"Paint each horse the moment it's sent, in as few patterns as you can."</p>
       for ringmaster in Ringmaster.all {
-        <Opponent name={ringmaster.label} habit={ringmaster.habit} cast={Cast { ringmaster }}/>
+        <Opponent
+          look={ringmaster_look(ringmaster)}
+          name={ringmaster.label}
+          habit={ringmaster.habit}
+          cast={Cast { ringmaster }}
+        />
       }
     </section>
     <footer>
@@ -45,8 +59,9 @@ pub view Programme() {
   </div>
 }
 
-view Opponent(name: Str, habit: Str, cast: Cast) {
+view Opponent(look: Look, name: Str, habit: Str, cast: Cast) {
   <button class="plain opponent" aria-label="Play against {name}" on.click={show.start(cast)}>
-    <span class="billing"><b>{name}</b><small>{habit}</small></span>
+    <Portrait look={look}/>
+    <span class="billing"><b><i>"against "</i>{name}</b><small>{habit}</small></span>
   </button>
 }

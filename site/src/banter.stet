@@ -1,0 +1,83 @@
+// What the page's players say as a game goes on.
+import ./game { Game }
+import ./players/painters { Painter }
+import ./players/ringmasters { Ringmaster }
+import ./rules/parade { Parade }
+import ./rules/pattern { Pattern }
+
+type Mood = opening | idle | new_pattern | pleased | beaten
+
+table ringmaster_line(ringmaster: Ringmaster, mood: Mood) -> Str {
+  :carefree | :opening or :idle => "Here comes a lovely one!"
+  :carefree | :new_pattern      => "Oh dear, is that one awkward?"
+  :carefree | _                 => "What a splendid parade!"
+  :sly      | :opening          => "Do make yourself comfortable."
+  :sly      | :idle             => "Nothing to worry about."
+  :sly      | :new_pattern      => "Paint that, darling."
+  :sly      | :pleased          => "Such a lot of pots you've opened."
+  :sly      | :beaten           => "Hmph. Beginner's luck."
+  :grand    | :opening          => "You will use all seven. Everybody does."
+  :grand    | :idle             => "All according to plan."
+  :grand    | :new_pattern      => "Behold! Another pot, please."
+  :grand    | _                 => "Seven, as promised."
+}
+
+table painter_line(painter: Painter, mood: Mood) -> Str {
+  :whimsical | :opening     => "I like all the patterns!"
+  :whimsical | :idle        => "Eeny, meeny, miny…"
+  :whimsical | :new_pattern => "Ooh, a new pot!"
+  :whimsical | :pleased     => "Is it over already?"
+  :whimsical | :beaten      => "What a glorious mess!"
+  :hasty     | :opening     => "Come on, I haven't got all day."
+  :hasty     | :idle        => "First that fits. Next!"
+  :hasty     | :new_pattern => "Bother. None of them fits."
+  :hasty     | :pleased     => "Quick and tidy, see?"
+  :hasty     | :beaten      => "That's a lot of brushes to wash."
+  :careful   | :opening     => "Three pots should be plenty."
+  :careful   | :idle        => "I see what you're up to."
+  :careful   | :new_pattern => "Hm. I had hoped to avoid that."
+  :careful   | :pleased     => "Economy is the soul of art."
+  :careful   | :beaten      => "I take off my beret to you."
+}
+
+pub fn from_ringmaster(game: Game) -> Text? {
+  ringmaster = try game.cast.ringmaster
+  parade = game.parade
+  mood: Mood = if game.is_over() {
+    if parade.patterns_used() > 4 { :pleased } else { :beaten }
+  } else if parade.horses.is_empty() {
+    :opening
+  } else if is_cornered(parade) {
+    :new_pattern
+  } else {
+    :idle
+  }
+
+  ringmaster_line(ringmaster, mood)
+}
+
+pub fn from_painter(game: Game) -> Text? {
+  painter = try game.cast.painter
+  parade = game.parade
+  mood: Mood = if game.is_over() {
+    if parade.patterns_used() > 4 { :beaten } else { :pleased }
+  } else if parade.horses.size <= 1 {
+    :opening
+  } else if has_just_opened_a_pot(parade) {
+    :new_pattern
+  } else {
+    :idle
+  }
+
+  painter_line(painter, mood)
+}
+
+fn is_cornered(parade: Parade) -> Bool {
+  stay = parade.waiting else return false
+  Pattern.all.all(pattern => parade.clashes(stay, pattern) or not parade.is_worn(pattern))
+}
+
+fn has_just_opened_a_pot(parade: Parade) -> Bool {
+  newest = parade.horses.last() else return false
+  parade.horses.count(horse => horse.pattern == newest.pattern) == 1
+}

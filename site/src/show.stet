@@ -1,5 +1,7 @@
 // The game that's on the page, and the page's own moves in it.
 import random
+import storage
+import ./ribbons { Shelf, standing }
 import ./rules/stay { Stay }
 import ./rules/pattern { Pattern }
 import ./game { Cast, Game }
@@ -20,6 +22,9 @@ pub var refused: Pattern? = none
 
 pub live turn = @game.turn()
 pub live performers = lineup.as_painted(@game.parade)
+
+live saved_shelf = storage.slot("ribbons", Shelf {})
+pub live shelf = @saved_shelf.value
 
 pub fn start(cast: Cast) {
   @game = Game(cast)
@@ -51,4 +56,12 @@ task play_for_the_page {
     var rng = fresh_rng()
     @game.play_page(edit rng)
   }
+}
+
+task award_ribbon {
+  run while @game.is_over()
+
+  won = standing(@game) else return
+  cast = @game.cast
+  @saved_shelf.change(it => it.add(cast, won))
 }

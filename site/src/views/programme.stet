@@ -1,5 +1,6 @@
 // The first screen, where a person chooses a role and an opponent.
 import ../art/figure { Figure, Look, Portrait, painter_look, ringmaster_look }
+import ../art/rosette { Rosette }
 import ../game { Cast }
 import ../lineup { Performer }
 import ../rules/stay { Stay }
@@ -60,8 +61,16 @@ pub view Programme() {
 }
 
 view Opponent(look: Look, name: Str, habit: Str, cast: Cast) {
-  <button class="plain opponent" aria-label="Play against {name}" on.click={show.start(cast)}>
+  best = show.shelf.against(cast)
+
+  <button
+    class="plain opponent"
+    aria-label="Play against {name}"
+    title={best.map(ribbon => "Your best: {ribbon.label}")}
+    on.click={show.start(cast)}
+  >
     <Portrait look={look}/>
     <span class="billing"><b><i>"against "</i>{name}</b><small>{habit}</small></span>
+    <Rosette ribbon={best}/>
   </button>
 }

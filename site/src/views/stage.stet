@@ -3,6 +3,7 @@ import ../art/figure { Figure, Look, Portrait, painter_look, ringmaster_look }
 import ../banter
 import ../finale
 import ../show
+import ./prizes { Prizes }
 import ./ring { Ring }
 
 pub view Stage() {
@@ -32,6 +33,7 @@ view Corner(look: Look, name: Str, speech: Text?, has_turn: Bool) {
       <Portrait look={look}/>
       <b>{name}</b>
     </div>
-    if speech is some(words) { <p class="speech" key={words}>{words}</p> }
+    // The page's players talk, and a person gets the ribbons beside them instead.
+    if speech is some(words) { <p class="speech" key={words}>{words}</p> } else { <Prizes/> }
   </div>
 }

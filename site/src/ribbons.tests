@@ -1,0 +1,66 @@
+import test_tabs { BrowserTab, css, wait }
+import ./steps { open_game, prompt, send, tally }
+
+with test_tabs
+
+fn best_against(tab: BrowserTab, name: Str) -> Text? {
+  tab.attribute("Play against {name}", "title")
+}
+
+// Paints each horse in the first of these patterns that fits, until the game ends.
+fn paint_all(tab: BrowserTab, keys: [Str]) {
+  while not tab.is_visible("Play again") {
+    wait(800ms)
+    for key in keys { tab.press(key) }
+  }
+}
+
+test "forcing five patterns wins bronze, which is still there after a reload" {
+  tab = open_game("Play against Dot")
+  expect tab.texts(css(".goals li")) == ["Force 7", "Force 6", "Force 5"]
+  for (enters, leaves) in [(0, 1), (2, 3), (4, 5), (6, 7), (0, 2), (5, 7), (1, 4), (3, 6)] {
+    send(tab, enters, leaves)
+  }
+
+  expect tab.texts(css(".goals .held")) == []
+  send(tab, 0, 7)
+  expect tab.texts(css(".goals .held")) == ["Force 5"]
+  tab.click("End parade")
+  expect tab.is_visible("Bronze ribbon!")
+  tab.reload()
+  expect best_against(tab, "Dot") == "Your best: Bronze" and best_against(tab, "Pip") is none
+}
+
+test "lasting all 36 horses wins gold, and a worse game doesn't take it away" {
+  tab = open_game("Play against The Great Trotter")
+  paint_all(tab, ["1", "2", "3", "4", "5", "6", "7"])
+  expect tally(tab) == ["36 of 36", "7", "3"] and tab.is_visible("Gold ribbon!")
+  tab.click("Play again")
+  for key in ["1", "2", "3", "4", "5", "6", "7"] {
+    wait(800ms)
+    tab.press(key)
+  }
+
+  expect prompt(tab)[0] == "The paintbox is empty! You used 7 patterns."
+  expect tab.count(css(".award")) == 0
+  tab.click("Programme")
+  expect best_against(tab, "The Great Trotter") == "Your best: Gold"
+}
+
+test "a painter's ribbon goes by the patterns used, and slips as they're opened" {
+  tab = open_game("Play against Bertie")
+  var held = List<Text>()
+  for key in ["1", "2", "3", "4", "5", "6"] {
+    wait(800ms)
+    tab.press(key)
+    held.push(tab.texts(css(".goals .held")).join(""))
+  }
+
+  expect held == ["Keep to 3", "Keep to 3", "Keep to 3", "Keep to 4", "Keep to 5", ""]
+  paint_all(tab, ["1", "2", "3", "4", "5", "6"])
+  expect prompt(tab)[0] == "That was the last horse. You used 6 patterns."
+}
+
+test "there are no ribbons for two players" {
+  expect open_game("Two players, one screen").count(css(".goals")) == 0
+}

@@ -27,35 +27,6 @@ body {
   background: none;
 }
 
-.masthead {
-  display: flex;
-  align-items: center;
-  gap: 8px;
-  height: 56px;
-}
-
-.masthead h1 {
-  margin: 0 auto 0 0;
-  font: 700 1.6rem / 1 var(--font-heading);
-  color: var(--gold);
-}
-
-.masthead h1 i {
-  font-size: 0.72em;
-  font-weight: 400;
-  color: var(--paper);
-}
-
-.masthead button {
-  border-color: #ffffff38;
-  background: none;
-  color: var(--paper);
-}
-
-.masthead button:hover {
-  background: #ffffff1f;
-}
-
 .paper button:not(.plain, .primary, [aria-pressed]) {
   background: #f3e4c2;
 }

@@ -2,6 +2,7 @@ import widgets/shortcuts
 import ./art/coats { CoatTiles }
 import ./rules/pattern { Pattern }
 import ./views/sketch
+import ./views/masthead { Masthead }
 import ./show
 import ./views/play { Play }
 import ./views/programme { Programme }
@@ -20,10 +21,7 @@ view Page() {
 
   <div class="page light" on.keydown={press(event)}>
     <CoatTiles/>
-    <header class="masthead">
-      <h1>"Dapples " <i>"for the"</i> " Parade"</h1>
-      if show.is_open { <button on.click={show.leave()}>"Programme"</button> }
-    </header>
+    <Masthead/>
     <main class="tent">
       if show.is_open { <Play key={show.round}/> } else { <Programme/> }
     </main>

@@ -43,7 +43,7 @@ test "lasting all 36 horses wins gold, and a worse game doesn't take it away" {
 
   expect prompt(tab)[0] == "The paintbox is empty! You used 7 patterns."
   expect tab.count(css(".award")) == 0
-  tab.click("Programme")
+  tab.click("New game")
   expect best_against(tab, "The Great Trotter") == "Your best: Gold"
 }
 

@@ -103,7 +103,7 @@ test "a suggestion is only a sketch, and a new game doesn't inherit it" {
   tab = open_game("Play against Dot")
   tab.click("Suggest")
   expect tab.count(css(".sketch")) == 1 and bars(tab) == []
-  tab.click("Programme")
+  tab.click("New game")
   tab.click("Play against Pip")
   expect tab.count(css(".sketch")) == 0
 }

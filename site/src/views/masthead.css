@@ -1,0 +1,27 @@
+.masthead {
+  display: flex;
+  align-items: center;
+  gap: 8px;
+  height: 56px;
+}
+
+h1 {
+  margin: 0 auto 0 0;
+  font: 700 1.6rem / 1 var(--font-heading);
+  color: var(--gold);
+}
+
+h1 i {
+  font-size: 0.72em;
+  font-weight: 400;
+  color: var(--paper);
+}
+
+button {
+  background: none;
+  color: var(--paper);
+}
+
+button:hover {
+  background: #ffffff1f;
+}

@@ -1,0 +1,43 @@
+// The title, with the ways to the rules and back to the programme.
+import icons { Icon }
+import widgets/dialog
+import ../show
+import ./help { Help }
+
+action go_to_programme() {
+  skip if running
+
+  is_watching = show.game.cast.ringmaster is not none and show.game.cast.painter is not none
+  has_work_to_lose = not (is_watching or show.game.is_over() or show.game.parade.horses.is_empty())
+  if has_work_to_lose {
+    is_sure = await dialog.confirm(
+      "Leave this parade?",
+      detail: "It isn't finished, so it won't be kept or win a ribbon.",
+      accept: "Leave",
+      decline: "Keep playing",
+    )
+    if not is_sure { return }
+  }
+
+  show.leave()
+}
+
+pub view Masthead() {
+  var shows_help = false
+
+  <header class="masthead">
+    <h1>"Dapples " <i>"for the"</i> " Parade"</h1>
+    if show.is_open {
+      <button aria-label="New game" on.click={go_to_programme()}>
+        <Icon name={icons.ticket}/>
+        <span class="wide-only">"New game"</span>
+      </button>
+    }
+    <button aria-label="How to play" on.click={@shows_help = true}>
+      <Icon name={icons.book_open}/>
+      <span class="wide-only">"How to play"</span>
+    </button>
+  </header>
+  if @shows_help { <Help on.close={@shows_help = false}/> }
+  <dialog.ConfirmDialog/>
+}

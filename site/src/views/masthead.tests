@@ -1,0 +1,55 @@
+import test_tabs { css, wait }
+import ../steps { bars, open_game, send }
+
+with test_tabs
+
+test "leaving an unfinished parade asks first" {
+  tab = open_game("Play against Dot")
+  send(tab, 0, 4)
+  tab.click("New game")
+  tab.click("Keep playing")
+  expect bars(tab) == ["Apple, 0 to 4, Dapple"]
+  tab.click("New game")
+  tab.click("Leave")
+  tab.click("Play against Dot")
+  expect bars(tab) == []
+}
+
+test "a page that's left while it's thinking makes no move in the next game" {
+  tab = open_game("Watch the page play itself")
+  wait(700ms)
+  tab.click("New game")
+  tab.click("Play against Dot")
+  wait(5s)
+  expect bars(tab) == []
+}
+
+test "keys that are pressed over the rules paint nothing" {
+  tab = open_game("Play against The Great Trotter")
+  wait(1s)
+  tab.click("How to play")
+  tab.press("3")
+  tab.click("Got it")
+  expect bars(tab) == ["Apple, 2 to 3, unpainted"]
+}
+
+test "the example's pictures have the patterns that their captions count" {
+  tab = open_game("How to play")
+  coats = ["dapple", "leopard", "stars"]
+  expect coats.map(coat => tab.count(css("figure:first-child .coat-{coat}"))) == [2, 1, 1]
+  expect coats.map(coat => tab.count(css("figure:last-child .coat-{coat}"))) == [2, 2, 0]
+}
+
+test "the spoiler's recipe forces seven patterns from Dot" {
+  tab = open_game("Play against Dot")
+  for start in [0, 8, 16, 24] {
+    for (enters, leaves) in [(0, 1), (2, 3), (4, 5), (6, 7), (0, 2), (5, 7), (1, 4), (3, 6)] {
+      send(tab, start + enters, start + leaves)
+    }
+  }
+
+  for (enters, leaves) in [(0, 8), (23, 31), (7, 16), (15, 24)] { send(tab, enters, leaves) }
+
+  expect tab.is_visible("The paintbox is empty! You forced 7 patterns.")
+  expect tab.is_visible("Gold ribbon!")
+}

@@ -27,7 +27,7 @@ body {
   background: none;
 }
 
-.paper button:not(.plain, .primary, [aria-pressed]) {
+.paper button:not(.plain, .ghost, .primary, [aria-pressed]) {
   background: #f3e4c2;
 }
 
@@ -48,6 +48,11 @@ body {
 
 .paper {
   background: var(--paper);
+}
+
+@media (width < 900px) {
+  .page { padding: 0 6px 10px }
+  .scene { height: min(210px, 41vw) }
 }
 
 @media (prefers-reduced-motion: reduce) {

@@ -19,6 +19,13 @@ view Page() {
     if not key.repeat and @listener.press(key, pot_keys) is some(pattern) { show.paint(pattern) }
   }
 
+  // On a phone, the opponent that was chosen may be a long way down the page.
+  task return_to_top {
+    restart on show.is_open
+
+    Window.scroll_into_view("masthead")
+  }
+
   <div class="page light" on.keydown={press(event)}>
     <CoatTiles/>
     <Masthead/>

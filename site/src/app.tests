@@ -1,5 +1,5 @@
 import test_tabs { becomes_true, css, open_tab, wait }
-import ./steps { bars, prompt, ring }
+import ./steps { bars, open_game, prompt, ring, send }
 
 with test_tabs
 
@@ -17,4 +17,22 @@ test "the page plays both roles, a move at a time, until seven patterns are open
   expect tab.count(css(".pot.sealed")) == 6
   expect becomes_true(50s, () => tab.count(css(".pot.sealed")) == 0)
   expect prompt(tab)[0] == "The paintbox is empty! Pip used 7 patterns."
+}
+
+test "every screen fits a phone" {
+  tab = open_tab("/")
+  tab.resize(360, 740)
+  expect not tab.overflows_horizontally(css("html"))
+  tab.click("Two players, one screen")
+  expect tab.bounding_box(css("h1")).y >= 0.0
+  send(tab, 30, 36)
+  tab.click("Moons")
+  expect not tab.overflows_horizontally(css(".tent"))
+  tab.click("End parade")
+  expect not tab.overflows_horizontally(css(".tent"))
+}
+
+test "pressing things at random breaks nothing" {
+  set_time_limit(2m)
+  open_game("Play against Pip").run_random_steps(60)
 }

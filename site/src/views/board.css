@@ -76,3 +76,14 @@
   inset: 0;
   isolation: isolate;
 }
+
+@media (width < 900px) {
+  .board {
+    --row-height: 36px;
+    grid-template-columns: 36px minmax(0, 1fr);
+    column-gap: 4px;
+    padding: 0 18px 14px 2px;
+  }
+
+  .legend p { visibility: hidden }
+}

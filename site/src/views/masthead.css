@@ -25,3 +25,8 @@ button {
 button:hover {
   background: #ffffff1f;
 }
+
+@media (width < 640px) {
+  .masthead { height: 46px; gap: 0; padding-left: 6px }
+  h1 { font-size: 1.15rem }
+}

@@ -25,11 +25,11 @@ action go_to_programme() {
 pub view Masthead() {
   var shows_help = false
 
-  <header class="masthead">
+  <header id="masthead" class="masthead">
     <h1>"Dapples " <i>"for the"</i> " Parade"</h1>
     if show.is_open {
       <button aria-label="New game" on.click={go_to_programme()}>
-        <Icon name={icons.ticket}/>
+        <Icon name={icons.house}/>
         <span class="wide-only">"New game"</span>
       </button>
     }

@@ -58,3 +58,10 @@ kbd {
   position: relative;
   font-size: 0.75rem;
 }
+
+@media (width < 900px) {
+  .pot { justify-content: center; padding: 0 }
+  .name, kbd { display: none }
+  .preview { border-radius: 4px }
+  .preview b { font-size: 0.6rem }
+}

@@ -42,3 +42,9 @@
 @keyframes pin-on {
   from { scale: 0; rotate: -40deg }
 }
+
+@media (width < 900px) {
+  .goals { --rosette-height: 18px; margin: 0; font-size: 0.72rem }
+  .goals li { padding-block: 1px }
+  .award { --rosette-height: 46px; margin: 0; font-size: 0.72rem }
+}

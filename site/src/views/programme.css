@@ -83,3 +83,12 @@ section > p {
 .billing b { font: 700 1.02rem var(--font-heading) }
 .billing small { font-size: 0.85rem; color: var(--soft-ink) }
 .billing i { font-weight: 400; color: var(--soft-ink) }
+
+@media (width < 900px) {
+  .hosts { display: none }
+}
+
+@media (width < 640px) {
+  .programme { grid-template-columns: 1fr; padding: 16px 14px }
+  .pitch { font-size: 1rem }
+}

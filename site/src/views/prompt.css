@@ -71,3 +71,24 @@ dd small {
   opacity: 0.4;
   cursor: not-allowed;
 }
+
+@media (width < 900px) {
+  .prompt {
+    flex-wrap: wrap;
+    justify-content: space-between;
+    gap: 4px 8px;
+    margin-bottom: 6px;
+    padding: 8px 12px;
+  }
+
+  /* This holds two lines of detail, so that the chart doesn't jump under a finger. */
+  .words { flex-basis: 100%; min-height: 3.6rem }
+  h2 { font-size: 0.95rem }
+  p { font-size: 0.82rem; line-height: 1.35 }
+  .buttons { gap: 4px }
+  .buttons button { padding-inline: 8px; font-size: 0.82rem }
+  .tally { gap: 10px; margin-left: auto }
+  dt { font-size: 0.58rem; letter-spacing: 0.02em }
+  dd { font-size: 1.15rem }
+  dd small { font-size: 0.68rem }
+}

@@ -26,7 +26,7 @@ pub view Review() {
         "With hindsight"
       </button>
     </div>
-    <button class="small" aria-label="Replay" on.click={finale.repaint()}>
+    <button class="ghost small" aria-label="Replay" on.click={finale.repaint()}>
       <Icon name={icons.play}/>
       <span class="wide-only">"Replay"</span>
     </button>

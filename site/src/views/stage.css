@@ -19,8 +19,9 @@
 .person {
   flex: none;
   align-self: flex-end;
-  display: grid;
-  justify-items: center;
+  display: flex;
+  flex-direction: column;
+  align-items: center;
   width: 46%;
 }
 
@@ -57,4 +58,31 @@
 
 @keyframes speak {
   from { opacity: 0; scale: 0.85 }
+}
+
+/* There's no room beside the ring, so the two corners become a strip below it. */
+@media (width < 900px) {
+  .stage {
+    display: grid;
+    grid-template-columns: 1fr 1fr;
+    background: #38193a;
+  }
+
+  .scene { grid-column: 1 / -1 }
+
+  .corner {
+    position: static;
+    width: auto;
+    min-width: 0;
+    min-height: 72px;
+    align-items: center;
+    gap: 4px;
+    padding: 3px 6px;
+  }
+
+  .person { align-self: center; width: 58px; gap: 2px }
+  .person :global(.figure) { display: none }
+  .person :global(.portrait) { display: block; width: 36px; height: 36px }
+  .person b { padding: 1px 5px; border-radius: 7px; font: 700 0.62rem / 1.1 var(--font-sans); white-space: normal; text-align: center }
+  .speech { margin: 0; padding: 5px 8px; font-size: 0.72rem }
 }

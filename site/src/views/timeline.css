@@ -53,6 +53,7 @@
 }
 
 .bar {
+  container-type: inline-size;
   z-index: 1;
   display: grid;
   place-content: center;
@@ -75,4 +76,20 @@
 .bar.washed {
   z-index: 0;
   opacity: 0.55;
+}
+
+/* A label that would hide a short bar's pattern is left off. */
+@container (width < 22px) {
+  .bar b { display: none }
+}
+
+@media (width < 640px) {
+  .crowd { padding-inline: 0.5px }
+  .bar, .trace { border-width: 1px; border-radius: 4px }
+  .bar b { padding: 0 2px; font-size: 0.62rem }
+  .bar.marked { box-shadow: 0 0 0 1px var(--paper), 0 0 0 3px var(--red) }
+
+  @container (width < 50px) {
+    .bar b { display: none }
+  }
 }

@@ -1,5 +1,5 @@
 import test_tabs { BrowserTab, css, open_tab, wait }
-import ../steps { bars, prompt, ring, tally }
+import ../steps { bars, open_game, prompt, ring, send, tally }
 
 with test_tabs
 
@@ -41,6 +41,21 @@ test "a pattern that the horse meets is refused, with the reason" {
   tab.click("Dapple")
   wait(1s)
   expect prompt(tab) == ["Paint Ember, who stays from 8 to 9", "Meets no other horse."]
+}
+
+test "the ring shows the waiting horse with as much company as it will have" {
+  tab = open_game("Two players, one screen")
+  for (enters, leaves, key) in [(0, 3, "3"), (5, 9, "4"), (7, 12, "7")] {
+    send(tab, enters, leaves)
+    tab.press(key)
+  }
+
+  send(tab, 2, 10)
+  expect ring(tab) == "In the ring: Domino in no pattern, Biscuit in Hearts, Clover in Moons"
+  expect tab.texts(css(".performer:not(.away) text")) == ["Biscuit", "Clover", "Domino"]
+  coats = ["stars", "hearts", "moons", "blank"]
+  expect coats.map(coat => tab.count(css(".performer:not(.away) .coat-{coat}"))) == [0, 1, 1, 1]
+  expect coats.map(coat => tab.count(css(".bar .coat-{coat}"))) == [1, 1, 1, 1]
 }
 
 test "choosing again doesn't repaint a horse, or paint the next one unseen" {

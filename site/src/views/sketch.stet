@@ -52,7 +52,8 @@ pub fn rub_out() {
 }
 
 fn press(pointer: PointerEvent) {
-  if pointer.button != 0 or @grip is not none { return }
+  // A second finger is ignored, but a pointer whose release was never heard may begin again.
+  if pointer.button != 0 or (@grip is some(held) and held.pointer != pointer.id) { return }
   @grip = Grip { pointer: pointer.id, anchor: minute_under(pointer), replaced: @stay }
   stretch(pointer)
 }

@@ -81,6 +81,16 @@ test "a finger only sketches, and an interrupted touch puts the last sketch back
   expect bars(tab) == ["Apple, 4 to 12, unpainted"]
 }
 
+test "a second finger doesn't disturb the first one's sketch" {
+  tab = open_game("Play against Dot")
+  tab.finger_down(css(".pad"), 4.5, 0.5)
+  tab.finger_move(css(".pad"), 11.5, 0.5)
+  tab.finger_down(css(".pad"), 25.5, 0.5, finger: 2)
+  tab.finger_up(finger: 2)
+  tab.finger_up()
+  expect prompt(tab)[0] == "Apple would stay from 4 to 12"
+}
+
 test "a horse that's drawn before the last is painted is kept as a sketch" {
   tab = open_game("Play against Dot")
   hold(tab, 1.5, 4.5)

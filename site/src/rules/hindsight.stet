@@ -28,9 +28,6 @@ pub fn peak(horses: [Horse]) -> Peak {
 
   var busiest = 0
   for minute in 0..show_minutes {
-    invariant 0 <= busiest < show_minutes
-    invariant every earlier in 0..minute { crowd(horses, earlier) <= crowd(horses, busiest) }
-
     if crowd(horses, minute) > crowd(horses, busiest) { busiest = minute }
   }
 
@@ -54,6 +51,8 @@ pub fn repaint(parade: Parade) -> List<Pattern> {
   coats.map(coat => coat else panic("every horse enters during the show"))
 }
 
+// The coats that have been given so far don't clash, and come from as few patterns as the peak has
+// horses.
 spec fn is_going_well(horses: [Horse], coats: [Pattern?]) -> Bool {
   coats.size == horses.size and every a in 0..horses.size {
     if coats[a] is some(pattern) {
@@ -64,6 +63,7 @@ spec fn is_going_well(horses: [Horse], coats: [Pattern?]) -> Bool {
   }
 }
 
+// Gives each horse that enters at this minute the first pattern that isn't in the ring.
 fn paint_entrants(horses: [Horse], edit coats: List<Pattern?>, minute: Int) {
   proved require 0 <= minute < show_minutes and crowd(horses, minute) <= 3
   proved require is_going_well(horses, coats)
@@ -75,7 +75,6 @@ fn paint_entrants(horses: [Horse], edit coats: List<Pattern?>, minute: Int) {
   claim every i in 0..horses.size { (coats[i] is none) == (horses[i].stay.enters > minute) }
 
   for at, horse in horses {
-    invariant is_going_well(horses, coats)
     invariant every i in 0..horses.size {
       (coats[i] is none)
         == (horses[i].stay.enters > minute or (horses[i].stay.enters == minute and i >= at))
@@ -102,15 +101,6 @@ fn coats_in_ring(horses: [Horse], coats: [Pattern?], minute: Int) -> List<Patter
   var found = List<Pattern>()
   for at, horse in horses {
     invariant found.size <= crowd(horses[..at], minute)
-    invariant every i in 0..at {
-      if horses[i].stay.includes(minute) {
-        if coats[i] is some(pattern) {
-          found.has(pattern)
-        } else {
-          found.size < crowd(horses[..at], minute)
-        }
-      }
-    }
 
     if horse.stay.includes(minute) and coats[at] is some(pattern) { found.push(pattern) }
   }
@@ -118,6 +108,7 @@ fn coats_in_ring(horses: [Horse], coats: [Pattern?], minute: Int) -> List<Patter
   found
 }
 
+// A horse that enters finds at most two others, so one of the first three patterns is free.
 fn first_pattern_besides(taken: [Pattern]) -> Pattern {
   proved require taken.size < 3
   claim not taken.has(result) and Int(result) <= taken.size

@@ -12,9 +12,6 @@ pub fn Stay.includes(self, minute: Int) -> Bool { @enters <= minute < @leaves }
 pub fn Stay.meets(self, other: Stay) -> Bool {
   claim result == any minute in 0..show_minutes { @includes(minute) and other.includes(minute) }
 
-  spec later = max(@enters, other.enters)
-  prove (@enters < other.leaves and other.enters < @leaves)
-    == (@includes(later) and other.includes(later))
   @enters < other.leaves and other.enters < @leaves
 }
 

@@ -53,6 +53,10 @@ pub fn Parade.has_room_for(self, stay: Stay) -> Bool {
 
 // Whether a horse with this stay would meet one that wears this pattern.
 pub fn Parade.clashes(self, stay: Stay, pattern: Pattern) -> Bool {
+  claim result == any minute in stay.enters..stay.leaves {
+    any horse in @horses { horse.stay.includes(minute) and horse.pattern == pattern }
+  }
+
   @horses.any(horse => horse.pattern == pattern and horse.stay.meets(stay))
 }
 

@@ -18,10 +18,13 @@ const with_hindsight: List<Text> = [
 ]
 
 // Four horses in a chain, which cost Dot three patterns though only two are ever in the ring.
+fn send_chain(tab: BrowserTab) {
+  for (enters, leaves) in [(0, 2), (6, 9), (1, 4), (3, 7)] { send(tab, enters, leaves) }
+}
+
 fn finished_chain() -> BrowserTab {
   tab = open_game("Play against Dot")
-  for (enters, leaves) in [(0, 2), (6, 9), (1, 4), (3, 7)] { send(tab, enters, leaves) }
-
+  send_chain(tab)
   tab.click("End parade")
   tab
 }
@@ -87,6 +90,14 @@ test "playing again in the middle of the repainting starts clean" {
   ]
 }
 
+test "the next game isn't shown with hindsight" {
+  tab = finished_chain()
+  tab.click("With hindsight")
+  tab.click("Play again")
+  send_chain(tab)
+  expect bars(tab) == as_dot_painted
+}
+
 test "the bars lie over their minutes and in their patterns' rows" {
   tab = finished_chain()
   tab.click("As painted")
@@ -98,4 +109,8 @@ test "the bars lie over their minutes and in their patterns' rows" {
   expect stars.y <= domino.y and domino.y + domino.height <= stars.y + stars.height
   tab.point_at(css(".lens"), 3.5, 0.5)
   expect ring(tab) == "In the ring: Clover in Leopard, Domino in Stars"
+  wait(1s)
+  expect (tab.bounding_box(css(".playhead")).x - domino.x).abs() < 1.0
+  leader = tab.bounding_box(css(".performer text", text: "Clover"))
+  expect leader.x > tab.bounding_box(css(".performer text", text: "Domino")).x
 }

@@ -64,3 +64,10 @@ test "a painter's ribbon goes by the patterns used, and slips as they're opened"
 test "there are no ribbons for two players" {
   expect open_game("Two players, one screen").count(css(".goals")) == 0
 }
+
+test "each ringmaster has goals of their own" {
+  expect open_game("Play against Madame Vex").texts(css(".goals li"))
+    == ["Keep to 4", "Keep to 5", "Keep to 6"]
+  expect open_game("Play against The Great Trotter").texts(css(".goals li"))
+    == ["Last 36 horses", "Last 28 horses", "Last 20 horses"]
+}

@@ -74,3 +74,11 @@ test "the pots do nothing while the page is the painter" {
   tab.click("Moons")
   expect prompt(tab)[0] == "Pip is painting Apple…" and bars(tab) == ["Apple, 2 to 3, unpainted"]
 }
+
+test "a key that's held down paints only one horse" {
+  tab = against_trotter([])
+  tab.key_down("3")
+  wait(1s)
+  tab.key_repeat("3")
+  expect bars(tab) == ["Apple, 2 to 3, Stars", "Biscuit, 4 to 5, unpainted"]
+}

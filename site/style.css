@@ -43,7 +43,7 @@ body {
 }
 
 .scene {
-  height: min(clamp(215px, 30vh, 270px), 22vw);
+  height: min(clamp(215px, 30vh, 270px), 20.5vw);
 }
 
 .paper {

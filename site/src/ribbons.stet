@@ -27,7 +27,7 @@ pub fn goal(cast: Cast, ribbon: Ribbon) -> Goal? {
 pub table Goal.label(self) -> Text {
   :force(patterns)   => "Force {patterns}"
   :keep_to(patterns) => "Keep to {patterns}"
-  :last(horses)      => "Last {horses} horses"
+  :last(horses)      => "{horses} horses"
 }
 
 fn Goal.is_met(self, game: Game) -> Bool {

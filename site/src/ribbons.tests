@@ -69,5 +69,5 @@ test "each ringmaster has goals of their own" {
   expect open_game("Play against Madame Vex").texts(css(".goals li"))
     == ["Keep to 4", "Keep to 5", "Keep to 6"]
   expect open_game("Play against The Great Trotter").texts(css(".goals li"))
-    == ["Last 36 horses", "Last 28 horses", "Last 20 horses"]
+    == ["36 horses", "28 horses", "20 horses"]
 }

@@ -48,10 +48,14 @@ view RingmasterTurn() {
   }
 }
 
-// These stay focusable between turns, so that a keyboard keeps its place.
+// Suggest and Send in are never disabled outright, so that a keyboard keeps its place between
+// turns.
 view RingmasterButtons() {
   <div class="buttons">
-    <button disabled={show.game.parade.horses.is_empty()} on.click={show.close()}>
+    <button
+      disabled={show.game.parade.horses.is_empty() or show.game.person_may_paint()}
+      on.click={show.close()}
+    >
       "End parade"
     </button>
     <button on.click={sketch.suggest()}>"Suggest"</button>

@@ -126,6 +126,8 @@ test "two people take turns, and a double click doesn't paint the horse that it 
   send(tab, 20, 25)
   expect bars(tab) == ["Apple, 5 to 6, unpainted"]
   tab.click("Moons")
+  expect not tab.is_disabled("End parade")
   tab.click("Send in")
+  expect tab.is_disabled("End parade")
   expect bars(tab) == ["Apple, 5 to 6, Moons", "Biscuit, 20 to 25, unpainted"]
 }

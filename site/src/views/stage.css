@@ -30,10 +30,10 @@
 .active { --flourish: running }
 
 .person b {
-  padding: 2px 9px;
-  border-radius: 99px;
-  font: 700 0.8rem / 1.3 var(--font-heading);
-  white-space: nowrap;
+  padding: 3px 9px;
+  border-radius: 11px;
+  font: 700 0.8rem / 1.15 var(--font-heading);
+  text-align: center;
   color: var(--paper);
   transition: background 0.2s, color 0.2s;
 }
@@ -83,6 +83,6 @@
   .person { align-self: center; width: 58px; gap: 2px }
   .person :global(.figure) { display: none }
   .person :global(.portrait) { display: block; width: 36px; height: 36px }
-  .person b { padding: 1px 5px; border-radius: 7px; font: 700 0.62rem / 1.1 var(--font-sans); white-space: normal; text-align: center }
+  .person b { padding: 1px 5px; border-radius: 7px; font: 700 0.62rem / 1.1 var(--font-sans) }
   .speech { margin: 0; padding: 5px 8px; font-size: 0.72rem }
 }

@@ -1,11 +1,11 @@
 import widgets/shortcuts
 import ./art/coats { CoatTiles }
 import ./rules/pattern { Pattern }
-import ./views/sketch
-import ./views/masthead { Masthead }
 import ./show
+import ./views/masthead { Masthead }
 import ./views/play { Play }
 import ./views/programme { Programme }
+import ./views/sketch
 
 const pot_keys: List<shortcuts.Command<Pattern>> = Pattern.all.map(pattern => {
   shortcuts.Command { id: pattern, label: pattern.label, keys: "{Int(pattern) + 1}" }

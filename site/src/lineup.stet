@@ -1,9 +1,9 @@
 // The horses as the page shows them, with their names.
 import ./game { full_stable }
+import ./rules/hindsight { repaint }
 import ./rules/parade { Parade }
 import ./rules/pattern { Pattern }
 import ./rules/stay { Stay, show_minutes }
-import ./rules/hindsight { repaint }
 
 const names: List<Text> = [
   "Apple", "Biscuit", "Clover", "Domino", "Ember", "Fable", "Ginger", "Hazel", "Indigo", "Juniper",

@@ -1,11 +1,11 @@
 // The game that's on the page, and the page's own moves in it.
 import random
 import storage
-import ./ribbons { Shelf, standing }
-import ./rules/stay { Stay }
-import ./rules/pattern { Pattern }
 import ./game { Cast, Game }
 import ./lineup
+import ./ribbons { Shelf, standing }
+import ./rules/pattern { Pattern }
+import ./rules/stay { Stay }
 
 // These pauses let a person see one move before the next is made.
 const painter_pause = 600ms

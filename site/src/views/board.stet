@@ -1,13 +1,13 @@
 // The chart of the parade: the gate where horses arrive, and then a row for each pattern.
-import ./pots { Offers, Pot }
-import ../rules/stay { Stay }
-import ../rules/pattern { Pattern }
-import ../lineup { Performer }
-import ./sketch
-import ../show
-import ./timeline { Axis, Bar, Crowds, Span, Trace }
 import ../finale
+import ../lineup { Performer }
+import ../rules/pattern { Pattern }
+import ../rules/stay { Stay }
+import ../show
+import ./pots { Offers, Pot }
 import ./review { Review, Scrubber }
+import ./sketch
+import ./timeline { Axis, Bar, Crowds, Span, Trace }
 
 pub view Board() {
   <div class="board">

@@ -1,7 +1,7 @@
 // The two ways to choose a pattern: by its pot, or by its row in the chart.
 import ../art/coats { Swatch }
-import ../rules/pattern { Pattern }
 import ../finale
+import ../rules/pattern { Pattern }
 import ../show
 import ./timeline { Span }
 

@@ -3,9 +3,9 @@ import ../art/figure { Figure, Look, Portrait, painter_look, ringmaster_look }
 import ../art/rosette { Rosette }
 import ../game { Cast }
 import ../lineup { Performer }
-import ../rules/stay { Stay }
-import ../players/ringmasters { Ringmaster }
 import ../players/painters { Painter }
+import ../players/ringmasters { Ringmaster }
+import ../rules/stay { Stay }
 import ../show
 import ./ring { Ring }
 

@@ -1,9 +1,9 @@
 // The strip above the chart, which says whose turn it is and what they can do.
-import ./sketch
 import ../rules/hindsight { repaint }
 import ../rules/pattern { variety }
 import ../show
 import ../wording
+import ./sketch
 
 pub view Prompt() {
   <div class="prompt">

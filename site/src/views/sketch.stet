@@ -2,8 +2,8 @@
 import widgets/range_slider { Range, Slider }
 import ../players/ringmasters { Ringmaster }
 import ../rules/stay { Minute, Stay, show_minutes }
-import ./timeline { minute_under }
 import ../show
+import ./timeline { minute_under }
 
 // Letting go more than this many pixels above or below the chart sends nothing.
 const reach = 40.0

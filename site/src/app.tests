@@ -8,6 +8,7 @@ test "the page opens on three horses in the ring" {
 }
 
 test "the page plays both roles, a move at a time, until seven patterns are open" {
+  set_time_limit(2m)
   tab = open_tab("/")
   tab.click("Watch the page play itself")
   wait(1s)

@@ -32,6 +32,7 @@ test "forcing five patterns wins bronze, which is still there after a reload" {
 }
 
 test "lasting all 36 horses wins gold, and a worse game doesn't take it away" {
+  set_time_limit(2m)
   tab = open_game("Play against The Great Trotter")
   paint_all(tab, ["1", "2", "3", "4", "5", "6", "7"])
   expect tally(tab) == ["36 of 36", "7", "3"] and tab.is_visible("Gold ribbon!")

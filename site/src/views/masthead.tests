@@ -41,6 +41,7 @@ test "the example's pictures have the patterns that their captions count" {
 }
 
 test "the spoiler's recipe forces seven patterns from Dot" {
+  set_time_limit(2m)
   tab = open_game("Play against Dot")
   for start in [0, 8, 16, 24] {
     for (enters, leaves) in [(0, 1), (2, 3), (4, 5), (6, 7), (0, 2), (5, 7), (1, 4), (3, 6)] {

@@ -1,8 +1,8 @@
 // One game: who plays each role, whose turn it is, and how it ends.
 import random { Rng }
-import ./players/painters { Painter }
+import ./players/painters { Painter, thrifty_choices }
 import ./players/ringmasters { Ringmaster }
-import ./rules/parade { Parade }
+import ./rules/parade { Horse, Parade }
 import ./rules/pattern { Pattern }
 import ./rules/stay { Stay, show_minutes }
 
@@ -18,12 +18,43 @@ pub type Ending = all_patterns | stable_empty | ring_full | closed
 pub type Turn = ringmaster | painter | over(Ending)
 
 pub type Game { pub readonly cast: Cast, pub readonly parade: Parade, is_closed: Bool }
+  // No more horses are sent than the stable holds.
+  claim @parade.horses.size + Int(@parade.waiting is not none) <= @cast.horses()
+  // No move changes a painted horse or the players, and none is made once the game is over.
+  claim every method {
+    keeps_horses(old self, self)
+      and @cast == old @cast
+      and (not old @is_over() or identical(self, old self))
+  }
 
-pub fn Game.new(cast: Cast) -> Game { Game { cast, parade: Parade(), is_closed: false } }
+// Whether `later` still has all of `earlier`'s horses, each with its stay and its pattern.
+pub spec fn keeps_horses(earlier: Game, later: Game) -> Bool {
+  earlier.parade.horses.size <= later.parade.horses.size
+    and every i, horse in earlier.parade.horses { later.parade.horses[i] == horse }
+}
+
+pub fn Game.new(cast: Cast) -> Game {
+  claim result.cast == cast and result.parade.horses.is_empty() and result.turn() == :ringmaster
+
+  Game { cast, parade: Parade(), is_closed: false }
+}
 
 pub fn Game.turn(self) -> Turn {
   // A game never ends with a horse unpainted.
   claim (result == :painter) == (@parade.waiting is not none)
+
+  // It goes on until there's a reason to end, and the reason that it gives is true.
+  spec wears_all = every pattern: Pattern { @parade.is_worn(pattern) }
+  spec is_last = @parade.horses.size == @cast.horses()
+  spec is_full = every minute in 0..show_minutes { @parade.crowd(minute) == 3 }
+  claim match result {
+    :painter => true
+    :ringmaster => not (wears_all or is_last or is_full or @is_closed)
+    :over(:all_patterns) => wears_all
+    :over(:stable_empty) => is_last
+    :over(:ring_full) => is_full
+    :over(:closed) => @is_closed
+  }
 
   if @parade.waiting is not none { return :painter }
   if @parade.patterns_used() == Pattern.all.size { return :over(:all_patterns) }
@@ -47,27 +78,43 @@ pub fn Game.person_may_send(self) -> Bool { @turn() == :ringmaster and @cast.rin
 pub fn Game.person_may_paint(self) -> Bool { @turn() == :painter and @cast.painter is none }
 
 pub fn Game.page_may_move(self) -> Bool {
+  claim result == match @turn() {
+    :ringmaster => @cast.ringmaster is not none
+    :painter => @cast.painter is not none
+    :over(_) => false
+  }
+
   not (@is_over() or @person_may_send() or @person_may_paint())
 }
 
-// Whether `later` still has all of `earlier`'s horses, each with its stay and its pattern.
-spec fn keeps_horses(earlier: Game, later: Game) -> Bool {
-  earlier.parade.horses.size <= later.parade.horses.size
-    and every i, horse in earlier.parade.horses { later.parade.horses[i] == horse }
+// Whether all that happened between two games is that a horse was sent.
+spec fn was_sent(earlier: Game, later: Game, stay: Stay) -> Bool {
+  earlier.parade.waiting is none
+    and later.parade.waiting == some(stay)
+    and later.parade.horses == earlier.parade.horses
+    and later.is_closed == earlier.is_closed
+}
+
+// Whether all that happened between two games is that the waiting horse was given this pattern.
+spec fn was_painted(earlier: Game, later: Game, pattern: Pattern) -> Bool {
+  earlier.parade.waiting is some(stay)
+    and later.parade.waiting is none
+    and later.parade.horses == earlier.parade.horses + [Horse { stay, pattern }]
+    and later.is_closed == earlier.is_closed
 }
 
 pub fn Game.send(edit self, stay: Stay) -> Bool {
-  claim keeps_horses(old self, self)
-  claim if result { old @person_may_send() and @parade.waiting == some(stay) }
+  spec fits = every minute in stay.enters..stay.leaves { old @parade.crowd(minute) < 3 }
+  claim result == (old @turn() == :ringmaster and @cast.ringmaster is none and fits)
+  claim if result { was_sent(old self, self, stay) } else { identical(self, old self) }
 
   @person_may_send() and @parade.send(stay)
 }
 
 pub fn Game.paint(edit self, pattern: Pattern) -> Bool {
-  claim keeps_horses(old self, self)
-  claim if result {
-    old @person_may_paint() and @parade.horses.last()?.pattern == some(pattern)
-  }
+  spec fits = old @parade.waiting is some(stay) and not old @parade.clashes(stay, pattern)
+  claim result == (@cast.painter is none and fits)
+  claim if result { was_painted(old self, self, pattern) } else { identical(self, old self) }
 
   @person_may_paint() and @parade.paint(pattern)
 }
@@ -76,19 +123,31 @@ pub fn Game.paint(edit self, pattern: Pattern) -> Bool {
 pub fn Game.may_close(self) -> Bool { @person_may_send() and not @parade.horses.is_empty() }
 
 pub fn Game.close(edit self) {
-  claim keeps_horses(old self, self)
+  spec is_allowed =
+    old @turn() == :ringmaster and old @cast.ringmaster is none and old @parade.horses.size > 0
+  claim if is_allowed { @turn() == :over(:closed) } else { identical(self, old self) }
+  claim identical(@parade, old @parade)
 
   if @may_close() { @is_closed = true }
 }
 
 // Makes the page's move, if it's the page's turn.
 pub fn Game.play_page(edit self, edit rng: Rng) {
-  claim keeps_horses(old self, self)
+  claim if not old @page_may_move() { identical(self, old self) }
+  claim if old @page_may_move() and old @turn() == :ringmaster {
+    @parade.waiting is some(sent) and was_sent(old self, self, sent)
+  }
+
+  claim if old @page_may_move() and old @parade.waiting is some(sent) {
+    @parade.horses.last() is some(horse)
+      and was_painted(old self, self, horse.pattern)
+      and thrifty_choices(old @parade, sent).has(horse.pattern)
+  }
 
   if @turn() == :ringmaster and @cast.ringmaster is some(ringmaster) {
     stay = ringmaster.choose(@parade, edit rng) else panic("the ringmaster has no horse to send")
     if not @parade.send(stay) { panic("the ringmaster chose a stay that isn't allowed") }
   } else if @cast.painter is some(painter) and painter.choose(@parade, edit rng) is some(pattern) {
-    _ = @parade.paint(pattern)
+    if not @parade.paint(pattern) { panic("the painter chose a pattern that isn't allowed") }
   }
 }

@@ -61,3 +61,51 @@ test "the page can play any two of its players against each other to the end" {
 
   expect game.turn() is :over(:stable_empty) | :over(:all_patterns)
 }
+
+type Move = send(Stay) | paint(Pattern) | close | page
+
+// Whether a horse with this stay would be in the ring with one that wears this pattern.
+fn would_match(horses: [Horse], next: Stay, pattern: Pattern) -> Bool {
+  horses.any(horse => {
+    horse.pattern == pattern
+      and max(horse.stay.enters, next.enters) < min(horse.stay.leaves, next.leaves)
+  })
+}
+
+test "two people's moves are taken and refused just as a plain list says" (moves: List<Move>) {
+  var rng = random.new(1), game = Game(Cast {})
+  var horses = List<Horse>(), waiting: Stay? = none, is_closed = false
+  var crowds = List.filled(36, 0)
+  for move in moves {
+    has_ended = is_closed
+      or horses.size == 40
+      or crowds.all(crowd => crowd == 3)
+      or Set.of(horses.map(horse => horse.pattern)).size == 7
+    may_send = waiting is none and not has_ended
+    expect game.is_over() == (waiting is none and has_ended)
+    match move {
+      :send(next) => {
+        is_allowed = may_send and not crowds[next.enters..next.leaves].has(3)
+        expect game.send(next) == is_allowed
+        if is_allowed {
+          waiting = next
+          for minute in next.enters..next.leaves { crowds[minute] += 1 }
+        }
+      }
+      :paint(pattern) => if waiting is some(sent) and not would_match(horses, sent, pattern) {
+        expect game.paint(pattern)
+        horses.push(Horse { stay: sent, pattern })
+        waiting = none
+      } else {
+        expect not game.paint(pattern)
+      }
+      :close => {
+        game.close()
+        if may_send and horses.size > 0 { is_closed = true }
+      }
+      :page => game.play_page(edit rng)
+    }
+
+    expect game.parade.horses == horses and game.parade.waiting == waiting
+  }
+}

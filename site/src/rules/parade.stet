@@ -20,6 +20,8 @@ pub type Parade {
   claim every minute in 0..show_minutes { headcount(@horses, @waiting, minute) <= ring_capacity }
   // The painter is never left without a move.
   claim @waiting is none or has_spare_pattern(@horses)
+  // A painted horse keeps its place, its stay and its pattern.
+  claim every method { @horses.starts_with(old @horses) }
 
 fn headcount(horses: [Horse], waiting: Stay?, minute: Int) -> Int {
   unpainted = if waiting is some(stay) and stay.includes(minute) { 1 } else { 0 }
@@ -95,6 +97,26 @@ pub proof fn no_twins_in_the_ring(parade: Parade, minute: Int, a: Int, b: Int) {
   require 0 <= a < b < parade.horses.size
   require parade.horses[a].stay.includes(minute), parade.horses[b].stay.includes(minute)
   claim parade.horses[a].pattern != parade.horses[b].pattern
+}
+
+// Whichever four horses are picked, they aren't all in the ring at once.
+pub proof fn never_four_in_the_ring(parade: Parade, minute: Int, a: Int, b: Int, c: Int, d: Int) {
+  require 0 <= a < b < c < d < parade.horses.size
+  claim any i in [a, b, c, d] { not parade.horses[i].stay.includes(minute) }
+
+  is_counted(parade.horses, minute, 0, a, b)
+  is_counted(parade.horses, minute, b, b, c)
+  is_counted(parade.horses, minute, c, c, d)
+  is_counted(parade.horses, minute, d, d, parade.horses.size)
+  prove parade.crowd(minute) <= 3
+}
+
+// A horse that's in the ring adds one to the count, between any two positions around it.
+proof fn is_counted(horses: [Horse], minute: Int, from: Int, at: Int, to: Int) {
+  require 0 <= from <= at < to <= horses.size
+  claim if horses[at].stay.includes(minute) {
+    headcount(horses[..from], none, minute) < headcount(horses[..to], none, minute)
+  }
 }
 
 pub proof fn the_painter_always_has_a_move(parade: Parade) {

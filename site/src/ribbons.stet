@@ -40,7 +40,23 @@ fn Goal.is_met(self, game: Game) -> Bool {
 
 // The ribbon that the game would win if it ended now.
 pub fn standing(game: Game) -> Ribbon? {
+  spec patterns = game.parade.patterns_used()
+  spec horses = game.parade.horses.size
+  claim result == match (game.cast.ringmaster, game.cast.painter) {
+    (none, some(_)) => best_of(patterns == 7, patterns == 6, patterns == 5)
+    (some(:carefree), none) => best_of(patterns <= 3, patterns == 4, patterns == 5)
+    (some(:sly), none) => best_of(patterns <= 4, patterns == 5, patterns == 6)
+    (some(:grand), none) => best_of(horses == 36, horses >= 28, horses >= 20)
+    else => none
+  }
+
   Ribbon.all.first_where(ribbon => goal(game.cast, ribbon) is some(aim) and aim.is_met(game))
+}
+
+spec fn best_of(is_gold: Bool, is_silver: Bool, is_bronze: Bool) -> Ribbon? {
+  if is_gold { return :gold }
+  if is_silver { return :silver }
+  if is_bronze { :bronze } else { none }
 }
 
 // The best ribbon won against each opponent. It is saved, so renaming a player loses its ribbon.
@@ -53,13 +69,25 @@ fn opponent(cast: Cast) -> Text { cast.ringmaster?.name else cast.painter?.name 
 pub fn Shelf.against(self, cast: Cast) -> Ribbon? { @best.get(opponent(cast)) }
 
 pub fn Shelf.add(edit self, cast: Cast, won: Ribbon) {
-  claim @against(cast) is some(kept) and Int(kept) <= Int(won)
+  // It keeps the better of the two ribbons, and touches no other opponent's.
+  spec held = old @against(cast)
+  claim @against(cast)
+    == best_of(won == :gold or held == some(:gold), won == :silver or held == some(:silver), true)
+  claim every name: Text {
+    name == opponent(cast) or @best.get(name) == old @best.get(name)
+  }
 
   // A ribbon is never lost, or swapped for a worse one.
   claim every name, before in old @best {
     @best.get(name) is some(after) and Int(after) <= Int(before)
   }
 
-  if @against(cast) is some(held) and Int(held) <= Int(won) { return }
+  if @against(cast) is some(kept) and Int(kept) <= Int(won) { return }
   @best[opponent(cast)] = won
+}
+
+// No two opponents share a place on the shelf.
+pub proof fn opponents_are_told_apart(a: Cast, b: Cast) {
+  require goal(a, :gold) is not none, goal(b, :gold) is not none
+  claim (opponent(a) == opponent(b)) == (a == b)
 }

@@ -1,4 +1,4 @@
-import test_tabs { BrowserTab, css, wait }
+import test_tabs { BrowserTab, css, open_tab, wait }
 import ./steps { open_game, prompt, send, tally }
 
 with test_tabs
@@ -60,6 +60,49 @@ test "a painter's ribbon goes by the patterns used, and slips as they're opened"
   expect held == ["Keep to 3", "Keep to 3", "Keep to 3", "Keep to 4", "Keep to 5", ""]
   paint_all(tab, ["1", "2", "3", "4", "5", "6"])
   expect prompt(tab)[0] == "That was the last horse. You used 6 patterns."
+}
+
+test "a lesser ribbon doesn't replace a saved one, and a better one does" {
+  (saved, kept) = each(("gold", "Gold"), ("bronze", "Silver"))
+  tab = open_tab("/")
+  tab.store(:local, "ribbons", "\{\"best\":\{\"carefree\":\"{saved}\",\"hasty\":\"bronze\"}}")
+  tab.click("Play against Bertie")
+  for key in ["1", "2", "3", "4"] {
+    wait(800ms)
+    tab.press(key)
+  }
+
+  paint_all(tab, ["1", "2", "3", "4"])
+  expect tab.is_visible("Silver ribbon!")
+  tab.reload()
+  expect ["Bertie", "Dot", "Madame Vex"].map(name => best_against(tab, name))
+    == ["Your best: {kept}", "Your best: Bronze", none]
+}
+
+test "a parade that's left unfinished wins nothing, however well it was going" {
+  tab = open_game("Play against Bertie")
+  wait(800ms)
+  tab.press("1")
+  expect tab.texts(css(".goals .held")) == ["Keep to 3"]
+  tab.click("New game")
+  tab.click("Leave")
+  wait(30s)
+  expect best_against(tab, "Bertie") is none and tab.stored(:local, "ribbons") is none
+}
+
+test "two tabs that finish together both keep their ribbons" {
+  tabs = [open_game("Play against Bertie"), open_game("Play against Madame Vex")]
+  for _ in 0..15 {
+    wait(800ms)
+    for tab in tabs {
+      for key in ["1", "2", "3", "4", "5", "6"] { tab.press(key) }
+    }
+  }
+
+  awards = tabs.map(tab => tab.texts(css(".award")).join("").replace(" ribbon!", ""))
+  tabs[0].reload()
+  expect ["Bertie", "Madame Vex"].map(name => best_against(tabs[0], name))
+    == awards.map(award => some("Your best: {award}"))
 }
 
 test "there are no ribbons for two players" {

@@ -11,14 +11,18 @@ pub type Phase = curtain | repainting | with_hindsight | as_painted
 pub var phase = Phase.curtain
 var playhead = 0
 
+tested claim show.game.is_over() or @phase == :curtain
+
 pub live shows_hindsight = @phase is :repainting | :with_hindsight
 
-// The horses and the minute that are on show, both during a game and after it.
-pub live performers = match @phase {
-  :curtain | :as_painted => show.performers
-  :repainting => lineup.repainted(show.game.parade, until: @playhead)
-  :with_hindsight => lineup.repainted(show.game.parade)
+live repainted_until: Int? = match @phase {
+  :curtain | :as_painted => none
+  :repainting => @playhead
+  :with_hindsight => show_minutes
 }
+
+// The horses and the minute that are on show, both during a game and after it.
+pub live performers = lineup.on_show(show.game, @repainted_until)
 
 pub live minute = if @phase == :curtain { lineup.spotlight(show.performers) } else { @playhead }
 

@@ -1,8 +1,8 @@
 // The horses as the page shows them, with their names.
-import ./game { full_stable }
-import ./rules/hindsight { repaint }
+import ./game { Game, full_stable }
+import ./rules/hindsight { hindsight_uses_the_fewest, is_proper, repaint }
 import ./rules/parade { Parade }
-import ./rules/pattern { Pattern }
+import ./rules/pattern { Pattern, variety }
 import ./rules/stay { Stay, show_minutes }
 
 const names: List<Text> = [
@@ -12,7 +12,7 @@ const names: List<Text> = [
   "Echo", "Fig", "Gumdrop", "Honey", "Ivy", "Jubilee", "Kestrel", "Lupin", "Mango", "Noodle",
 ]
 
-expect names.size == full_stable
+expect names.size == full_stable and Set.of(names).size == full_stable
 
 pub fn name_of(number: Int) -> Text { names[number] }
 
@@ -22,6 +22,15 @@ pub data Performer { key number: Int, stay: Stay, coat: Pattern?, former: Patter
 pub fn Performer.name(self) -> Text { name_of(@number) }
 
 pub fn as_painted(parade: Parade) -> List<Performer> {
+  claim result.size == parade.horses.size + Int(parade.waiting is not none)
+  claim every number, horse in parade.horses {
+    result[number] == Performer { number, stay: horse.stay, coat: horse.pattern }
+  }
+
+  claim if parade.waiting is some(sent) {
+    result.last() == some(Performer { number: parade.horses.size, stay: sent, coat: none })
+  }
+
   var lineup = List<Performer>()
   for number, horse in parade.horses {
     lineup.push(Performer { number, stay: horse.stay, coat: horse.pattern })
@@ -36,6 +45,14 @@ pub fn as_painted(parade: Parade) -> List<Performer> {
 
 // The parade with hindsight. Horses that enter after the minute `until` have only been washed.
 pub fn repainted(parade: Parade, until: Int = show_minutes) -> List<Performer> {
+  claim result.size == parade.horses.size
+  claim every i, shown in result {
+    shown.number == i
+      and shown.stay == parade.horses[i].stay
+      and shown.former == some(parade.horses[i].pattern)
+      and shown.coat == if shown.stay.enters <= until { some(repaint(parade)[i]) } else { none }
+  }
+
   coats = repaint(parade)
   List.filled_by(parade.horses.size, number => {
     horse = parade.horses[number]
@@ -44,13 +61,34 @@ pub fn repainted(parade: Parade, until: Int = show_minutes) -> List<Performer> {
   })
 }
 
+// The horses that are on show. Hindsight has reached the minute `until`, if it has begun.
+pub fn on_show(game: Game, until: Int?) -> List<Performer> {
+  // During play, nothing but the painter's own coats is shown.
+  claim if not game.is_over() or until is none { result == as_painted(game.parade) }
+  claim if game.is_over() and until is some(reached) {
+    result == repainted(game.parade, until: reached)
+  }
+
+  if game.is_over() and until is some(minute) { return repainted(game.parade, until: minute) }
+  as_painted(game.parade)
+}
+
 // The horses that are in the ring at this minute, with the one that entered first in the lead.
 pub fn in_ring(lineup: [Performer], minute: Int) -> List<Performer> {
+  claim is_permutation(
+    result,
+    lineup.filter(horse => horse.stay.enters <= minute < horse.stay.leaves),
+  )
+  claim every i in 1..result.size { result[i - 1].stay.enters <= result[i].stay.enters }
+
   lineup.filter(horse => horse.stay.includes(minute)).sorted_by(horse => horse.stay.enters)
 }
 
 // The minute that best shows off the newest horse: the first at which it has the most company.
 pub fn spotlight(lineup: [Performer]) -> Int {
+  claim 0 <= result < show_minutes
+  claim if lineup.last() is some(horse) { horse.stay.includes(result) }
+
   newest = lineup.last() else return 0
   var best: Int = newest.stay.enters
   for minute in newest.stay.enters..newest.stay.leaves {
@@ -58,4 +96,34 @@ pub fn spotlight(lineup: [Performer]) -> Int {
   }
 
   best
+}
+
+// Whatever is on show, even halfway through the repainting, no two horses in the ring look alike.
+pub proof fn no_twins_are_shown(game: Game, until: Int?, minute: Int) {
+  spec shown = on_show(game, until)
+  claim every a in shown {
+    every b in shown {
+      a.number == b.number
+        or not (a.stay.includes(minute) and b.stay.includes(minute))
+        or a.coat is none
+        or a.coat != b.coat
+    }
+  }
+}
+
+// Nor does the ring ever show more than three.
+pub proof fn no_crowd_is_shown(game: Game, until: Int?, minute: Int) {
+  claim in_ring(on_show(game, until), minute).size == game.parade.crowd(minute) <= 3
+}
+
+// When the repainting is over every horse has a coat, and no proper painting has fewer patterns.
+pub proof fn the_fewest_are_shown(game: Game, rival: [Pattern]) {
+  require game.is_over(), is_proper(game.parade.horses, rival)
+
+  spec shown = on_show(game, show_minutes)
+  claim every horse in shown { horse.coat is not none }
+  claim Pattern.all.count(pattern => shown.any(horse => horse.coat == some(pattern)))
+    <= variety(rival)
+
+  hindsight_uses_the_fewest(game.parade, rival)
 }

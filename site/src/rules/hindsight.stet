@@ -38,6 +38,7 @@ pub fn peak(horses: [Horse]) -> Peak {
 pub fn repaint(parade: Parade) -> List<Pattern> {
   claim is_proper(parade.horses, result)
   claim every pattern in result { Int(pattern) < peak(parade.horses).crowd }
+  claim never panics
 
   horses = parade.horses
   var coats: List<Pattern?> = List.filled(horses.size, none)

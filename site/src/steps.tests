@@ -23,7 +23,9 @@ pub fn open_game(button: Str) -> BrowserTab {
 
 // Sends a horse with the slider, which needs no layout, and waits for the page to paint it.
 pub fn send(tab: BrowserTab, enters: Int, leaves: Int) {
+  // A slider that isn't moved sketches nothing, so this moves it even for the same stay again.
   tab.type("Enters", "0")
+  tab.type("Leaves", "0")
   tab.type("Leaves", "{leaves}")
   tab.type("Enters", "{enters}")
   tab.click("Send in")

@@ -1,0 +1,177 @@
+// No claim says what a view draws. So these tests read the horses back from the chart and the ring,
+// and judge them by the rules alone.
+import random
+import test_tabs { BrowserTab, css, wait }
+import ./steps { bars, open_game, prompt, send, tally }
+
+with test_tabs
+
+data Drawn { enters: Int, leaves: Int, coat: Text }
+
+fn Drawn.is_in(self, minute: Int) -> Bool { @enters <= minute < @leaves }
+
+// Each bar's stay and coat, by its title. Its name, its fill and its row all have to agree.
+fn chart(tab: BrowserTab) -> List<Drawn> {
+  var horses = List<Drawn>()
+  for i, title in bars(tab) {
+    [name, enters, "to", leaves, label] = title.replace(",", "").words().list() else {
+      panic("a bar's title is {title}")
+    }
+
+    coat = label.lower_ascii()
+    expect name == name_of(i)
+    expect tab.count(css(".bar:nth-child({i + 1}).row-{coat} .coat-{coat}")) == 1
+    horses.push(Drawn { enters: enters.to_int() else -1, leaves: leaves.to_int() else -1, coat })
+  }
+
+  horses
+}
+
+// No minute has more than three horses or two alike, and as each enters the ring shows just those.
+fn expect_a_fair_parade(tab: BrowserTab, horses: [Drawn]) {
+  for minute in 0..36 {
+    coats = horses.filter(horse => horse.is_in(minute)).map(horse => horse.coat)
+    expect coats.size <= 3 and Set.of(coats).size == coats.size
+    if not horses.any(horse => horse.enters == minute) { continue }
+    tab.type("Minute in the ring", "{minute}")
+    expect tab.count(css(".performer:not(.away)")) == coats.size
+    for coat in coats {
+      expect tab.count(css(".performer:not(.away) .coat-{coat}")) == 1
+    }
+  }
+}
+
+fn coats_among(horses: [Drawn]) -> Int { Set.of(horses.map(horse => horse.coat)).size }
+
+// Lets the finale run by itself, judges both paintings, and returns the one that the painter made.
+fn judge_finale(tab: BrowserTab) -> List<Drawn> {
+  painted = chart(tab)
+  wait(25s)
+  hindsight = chart(tab)
+  expect hindsight.map(horse => (horse.enters, horse.leaves))
+    == painted.map(horse => (horse.enters, horse.leaves))
+
+  // No painting can have fewer patterns than there are horses in the ring together.
+  crowds = List.filled_by(36, minute => painted.count(horse => horse.is_in(minute)))
+  most = crowds.max() else 0
+  expect coats_among(hindsight) == most
+  expect tally(tab)[1..] == ["{coats_among(painted)}", "{most}"]
+  expect tab.count(css(".pot:not(.sealed)")) == most
+  expect prompt(tab)[1] == verdict(painted, crowds.find(most) else 0)
+
+  expect_a_fair_parade(tab, hindsight)
+  tab.click("As painted")
+  expect chart(tab) == painted
+  expect_a_fair_parade(tab, painted)
+  painted
+}
+
+fn verdict(horses: [Drawn], busiest: Int) -> Text {
+  numbers = List.filled_by(horses.size, i => i).filter(i => horses[i].is_in(busiest))
+  together = numbers.sorted_by(i => horses[i].enters).map(i => name_of(i))
+  (count, who) = match together {
+    [a, b] => (2, "{a} and {b}")
+    [a, b, c] => (3, "{a}, {b} and {c}")
+    else => return "No two horses meet, so with hindsight 1 is enough."
+  }
+
+  "With hindsight {count} are enough. No fewer will do, since {who} meet in minute {busiest}."
+}
+
+test "a ring that's full in every minute is repainted in three patterns" {
+  set_time_limit(2m)
+  tab = open_game("Two players, one screen")
+  horses = [
+    (20, 36, "7"), (0, 9, "7"), (35, 36, "1"), (0, 1, "6"), (9, 20, "2"), (1, 25, "3"),
+    (0, 12, "4"), (25, 35, "6"), (12, 36, "4"),
+  ]
+  for (enters, leaves, key) in horses {
+    send(tab, enters, leaves)
+    tab.press(key)
+  }
+
+  expect prompt(tab)[0] == "The ring is full. The painter used 6 patterns."
+  expect judge_finale(tab).map(horse => (horse.enters, horse.leaves))
+    == horses.map(horse => (horse.0, horse.1))
+  expect tally(tab) == ["9 of 40", "6", "3"] and tab.count(css(".crowd.full")) == 36
+}
+
+test "the longest game against The Great Trotter is repainted from seven patterns to three" {
+  set_time_limit(2m)
+  tab = open_game("Play against The Great Trotter")
+  for _ in 0..36 {
+    wait(800ms)
+    for key in 1..=7 { tab.press("{key}") }
+  }
+
+  expect judge_finale(tab).size == 36 and tally(tab) == ["36 of 36", "7", "3"]
+}
+
+test "a whole stable, sent from the end of the show backward, is repainted in two patterns" {
+  set_time_limit(2m)
+  tab = open_game("Play against Pip")
+  for i in 0..40 {
+    if i < 34 { send(tab, 34 - i, 36 - i - i % 2) } else { send(tab, 2 * i - 66, 2 * i - 65) }
+  }
+
+  expect judge_finale(tab).size == 40 and tally(tab)[2] == "2"
+}
+
+// A game on the page takes seconds, so there are only a few of these. The first two stays are the
+// same.
+test "a random parade is drawn as it was sent, and repainted in the fewest patterns" {
+  set_time_limit(2m)
+  seed = each(1..=4)
+  var rng = random.new(seed)
+  var stays = List.filled_by(4 * seed, _ => {
+    enters = rng.below(36)
+    Stay { enters, leaves: min(enters + rng.between(1, 14), 36) }
+  })
+
+  stays[1] = stays[0]
+  tab = open_game("Play against Pip")
+  var taken = List<(Int, Int)>(), crowds = List.filled(36, 0)
+  for stay in stays {
+    send(tab, stay.enters, stay.leaves)
+    if crowds[stay.enters..stay.leaves].has(3) { continue }
+    taken.push((stay.enters, stay.leaves))
+    for minute in stay.enters..stay.leaves { crowds[minute] += 1 }
+  }
+
+  tab.click("End parade")
+  expect judge_finale(tab).map(horse => (horse.enters, horse.leaves)) == taken
+}
+
+test "every bar lies over its minutes and in its pattern's row, for all seven" {
+  tab = open_game("Two players, one screen")
+  for i, pattern in Pattern.all {
+    send(tab, 4 * i, 5 * i + 6)
+    tab.click(pattern.label)
+  }
+
+  tab.click("As painted")
+  wait(1s)
+  track = tab.bounding_box(css(".track"))
+  boxes = tab.bounding_boxes(css(".bar"))
+  expect boxes.size == 7
+  for i, bar in boxes {
+    pot = tab.bounding_box(Pattern.all[i].label)
+    expect pot.y <= bar.y and bar.y + bar.height <= pot.y + pot.height
+    expect ((bar.x - track.x) * 36.0 / track.width).round() == F64(4 * i)
+    expect (bar.width * 36.0 / track.width).round() == F64(i + 6)
+  }
+}
+
+const style_sheet: [u8] = embed "../style.css"
+
+test "each pattern is filled from a tile of its own, on a color that no other has" {
+  tab = open_game("Two players, one screen")
+  var grounds = Set<Text>()
+  for pattern in Pattern.all {
+    coat = "coat-{pattern.name}"
+    expect style_sheet.contains(".{coat} \{ fill: url(#{coat}) }")
+    grounds.add(tab.attribute(css("#{coat} > rect"), "fill") else panic("{coat} has no tile"))
+  }
+
+  expect grounds.size == 7
+}

@@ -1,11 +1,30 @@
+import widgets/dialog
 import widgets/shortcuts
 import ./art/coats { CoatTiles }
+import ./ribbons { Shelf, prize }
 import ./rules/pattern { Pattern }
 import ./show
+import ./sitting { Sitting }
 import ./views/masthead { Masthead }
 import ./views/play { Play }
 import ./views/programme { Programme }
 import ./views/sketch
+
+// These claims cover every handler and task. A Sitting never replaces a game that's in play, and
+// nothing makes a second Sitting.
+claim never uses Sitting.new except [show.sitting]
+
+// A person's unfinished parade is put away only once they've agreed to that.
+claim before Sitting.leave(sitting) {
+  game = sitting.game
+  is_watched = game.cast.ringmaster is not none and game.cast.painter is not none
+  is_watched or game.is_over() or game.parade.horses.is_empty() or dialog.confirm returned true
+}
+
+// A ribbon is shelved only for a finished game that won it, and against that game's opponent.
+claim before Shelf.add(_, cast, won) {
+  any prize(game) returned ribbon { game.cast == cast and ribbon == some(won) }
+}
 
 const pot_keys: List<shortcuts.Command<Pattern>> = Pattern.all.map(pattern => {
   shortcuts.Command { id: pattern, label: pattern.label, keys: "{Int(pattern) + 1}" }

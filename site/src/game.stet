@@ -87,6 +87,12 @@ pub fn Game.page_may_move(self) -> Bool {
   not (@is_over() or @person_may_send() or @person_may_paint())
 }
 
+// Whether a person has played a part in this game, and it isn't finished.
+pub fn Game.has_work_to_lose(self) -> Bool {
+  is_watched = @cast.ringmaster is not none and @cast.painter is not none
+  not (is_watched or @is_over() or @parade.horses.is_empty())
+}
+
 // Whether all that happened between two games is that a horse was sent.
 spec fn was_sent(earlier: Game, later: Game, stay: Stay) -> Bool {
   earlier.parade.waiting is none

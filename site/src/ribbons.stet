@@ -53,6 +53,14 @@ pub fn standing(game: Game) -> Ribbon? {
   Ribbon.all.first_where(ribbon => goal(game.cast, ribbon) is some(aim) and aim.is_met(game))
 }
 
+// The ribbon that the game has won.
+pub fn prize(game: Game) -> Ribbon? {
+  claim result == if game.is_over() { standing(game) } else { none }
+
+  if not game.is_over() { return none }
+  standing(game)
+}
+
 spec fn best_of(is_gold: Bool, is_silver: Bool, is_bronze: Bool) -> Ribbon? {
   if is_gold { return :gold }
   if is_silver { return :silver }

@@ -1,67 +1,43 @@
-// The game that's on the page, and the page's own moves in it.
+// The game that's on the page. Only this file can assign to it, so keep tasks and views out of
+// here: they then have to go through Sitting's methods, and can't put back an earlier copy.
 import random
-import storage
-import ./game { Cast, Game }
+import ./game { Cast }
 import ./lineup
-import ./ribbons { Shelf, standing }
 import ./rules/pattern { Pattern }
 import ./rules/stay { Stay }
+import ./sitting { Sitting }
 
-// These pauses let a person see one move before the next is made.
-const painter_pause = 600ms
-const ringmaster_pause = 750ms
-
-pub var game = Game(Cast {})
-pub var is_open = false
-
-// Counts the games, so that whatever belongs to one can start afresh with the next.
-pub var round = 0
+var sitting = Sitting()
 
 // The pattern that the painter last tried to give the waiting horse, if that wasn't allowed.
 pub var refused: Pattern? = none
 
+pub live game = @sitting.game
+pub live is_open = @sitting.is_open
+pub live round = @sitting.round
 pub live turn = @game.turn()
 pub live performers = lineup.as_painted(@game.parade)
 
-live saved_shelf = storage.slot("ribbons", Shelf {})
-pub live shelf = @saved_shelf.value
-
 pub fn start(cast: Cast) {
-  @game = Game(cast)
-  @is_open = true
+  @sitting.start(cast)
   @refused = none
-  @round += 1
 }
 
-pub fn leave() { @is_open = false }
+pub fn leave() { @sitting.leave() }
 
 // Returns false if the horse can't be sent.
-pub fn send(stay: Stay) -> Bool { @game.send(stay) }
+pub fn send(stay: Stay) -> Bool { @sitting.send(stay) }
 
-pub fn close() { @game.close() }
+pub fn close() { @sitting.close() }
 
 pub fn paint(pattern: Pattern) {
   if not @is_open or not @game.person_may_paint() { return }
-  @refused = if @game.paint(pattern) { none } else { pattern }
+  @refused = if @sitting.paint(pattern) { none } else { pattern }
+}
+
+pub fn play_page() {
+  var rng = fresh_rng()
+  @sitting.play_page(edit rng)
 }
 
 pub fn fresh_rng() -> random.Rng { random.new(Random.bytes(8).load_le64(0)) }
-
-task play_for_the_page {
-  run while @is_open and @game.page_may_move()
-  restart on @round
-
-  loop {
-    await sleep(if @turn == :painter { painter_pause } else { ringmaster_pause })
-    var rng = fresh_rng()
-    @game.play_page(edit rng)
-  }
-}
-
-task award_ribbon {
-  run while @game.is_over()
-
-  won = standing(@game) else return
-  cast = @game.cast
-  @saved_shelf.change(it => it.add(cast, won))
-}

@@ -7,9 +7,7 @@ import ./help { Help }
 action go_to_programme() {
   skip if running
 
-  is_watching = show.game.cast.ringmaster is not none and show.game.cast.painter is not none
-  has_work_to_lose = not (is_watching or show.game.is_over() or show.game.parade.horses.is_empty())
-  if has_work_to_lose {
+  if show.game.has_work_to_lose() {
     is_sure = await dialog.confirm(
       "Leave this parade?",
       detail: "It isn't finished, so it won't be kept or win a ribbon.",

@@ -15,6 +15,17 @@ test "leaving an unfinished parade asks first" {
   expect bars(tab) == []
 }
 
+test "the page's move goes on behind the question, but keys that are pressed over it paint nothing" {
+  tab = open_game("Play against The Great Trotter")
+  wait(1s)
+  tab.press("3")
+  tab.click("New game")
+  wait(1s)
+  tab.press("4")
+  tab.click("Keep playing")
+  expect bars(tab) == ["Apple, 2 to 3, Stars", "Biscuit, 4 to 5, unpainted"]
+}
+
 test "a page that's left while it's thinking makes no move in the next game" {
   tab = open_game("Watch the page play itself")
   wait(700ms)

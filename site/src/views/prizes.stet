@@ -1,6 +1,6 @@
 // The ribbons that are at stake in a game, and then the one that it won.
 import ../art/rosette { Rosette }
-import ../ribbons { Ribbon, goal, standing }
+import ../ribbons { Ribbon, goal, prize, standing }
 import ../show
 
 pub view Prizes() {
@@ -8,7 +8,7 @@ pub view Prizes() {
 
   held = standing(show.game)
 
-  if show.game.is_over() and held is some(ribbon) {
+  if prize(show.game) is some(ribbon) {
     <p class="award" role="status"><Rosette ribbon={ribbon}/>"{ribbon.label} ribbon!"</p>
   } else {
     <ul class="goals" aria-label="Ribbons to win">

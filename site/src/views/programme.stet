@@ -1,6 +1,7 @@
 // The first screen, where a person chooses a role and an opponent.
 import ../art/figure { Figure, Look, Portrait, painter_look, ringmaster_look }
 import ../art/rosette { Rosette }
+import ../backstage
 import ../game { Cast }
 import ../lineup { Performer }
 import ../players/painters { Painter }
@@ -61,7 +62,7 @@ pub view Programme() {
 }
 
 view Opponent(look: Look, name: Str, habit: Str, cast: Cast) {
-  best = show.shelf.against(cast)
+  best = backstage.shelf.against(cast)
 
   <button
     class="plain opponent"

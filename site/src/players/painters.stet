@@ -33,6 +33,8 @@ pub fn Painter.choose(self, parade: Parade, edit rng: Rng) -> Pattern? {
     thrifty_choices(parade, sent).has(pattern)
   }
 
+  claim never panics
+
   stay = try parade.waiting
   choices = thrifty_choices(parade, stay)
   match self {

@@ -1,6 +1,7 @@
 // How the page's players see a parade: minute by minute, so that they can try out moves quickly.
 // They only propose moves, and the Parade decides whether those are allowed.
-import ../rules/parade { Horse, ring_capacity }
+import ../rules/parade { Horse, Parade, ring_capacity }
+import ../rules/pattern { Pattern }
 import ../rules/stay { Stay, show_minutes }
 import ./pattern_set { PatternSet }
 
@@ -8,15 +9,41 @@ import ./pattern_set { PatternSet }
 const threat_growth = 6
 
 pub type Survey { in_ring: List<PatternSet> }
+  claim @in_ring.size == show_minutes
+
+// Whether one of these horses is in the ring in this pattern during this minute.
+pub spec fn is_seen(horses: [Horse], minute: Int, pattern: Pattern) -> Bool {
+  any horse in horses { horse.stay.includes(minute) and horse.pattern == pattern }
+}
+
+pub spec fn Survey.is_of(self, horses: [Horse]) -> Bool {
+  every minute, present in @in_ring {
+    every pattern: Pattern { present.has(pattern) == is_seen(horses, minute, pattern) }
+  }
+}
 
 pub fn Survey.new(horses: [Horse]) -> Survey {
+  claim result.is_of(horses)
+
   var survey = Survey { in_ring: List.filled(show_minutes, PatternSet()) }
-  for horse in horses { survey.add(horse) }
+  for at, horse in horses {
+    invariant survey.is_of(horses[..at])
+
+    survey.add(horse)
+  }
 
   survey
 }
 
 fn Survey.add(edit self, horse: Horse) {
+  claim every minute, present in @in_ring {
+    every pattern: Pattern {
+      present.has(pattern)
+        == ((old @in_ring)[minute].has(pattern)
+          or (horse.stay.includes(minute) and horse.pattern == pattern))
+    }
+  }
+
   for minute in horse.stay.enters..horse.stay.leaves {
     @in_ring[minute] = @in_ring[minute].plus(PatternSet.of(horse.pattern))
   }
@@ -30,6 +57,10 @@ pub fn Survey.after(self, horse: Horse) -> Survey {
 
 // The patterns that a horse with this stay would meet.
 pub fn Survey.met_by(self, stay: Stay) -> PatternSet {
+  claim every pattern: Pattern {
+    result.has(pattern) == any minute in stay.enters..stay.leaves { @in_ring[minute].has(pattern) }
+  }
+
   var met = PatternSet()
   for minute in stay.enters..stay.leaves { met = met.plus(@in_ring[minute]) }
 
@@ -37,10 +68,18 @@ pub fn Survey.met_by(self, stay: Stay) -> PatternSet {
 }
 
 // Horses in the ring together all differ, so there are as many horses as patterns.
-fn Survey.is_full(self, minute: Int) -> Bool { @in_ring[minute].size() >= ring_capacity }
+pub fn Survey.is_full(self, minute: Int) -> Bool { @in_ring[minute].size() >= ring_capacity }
 
 // Every stay that there's room for.
 pub fn Survey.open_stays(self) -> List<Stay> {
+  claim every stay in result {
+    every minute in stay.enters..stay.leaves { not @is_full(minute) }
+  }
+
+  claim every minute in 0..show_minutes {
+    @is_full(minute) or result.has(Stay { enters: minute, leaves: minute + 1 })
+  }
+
   var stays = List<Stay>()
   for enters in 0..show_minutes {
     for last in enters..show_minutes {
@@ -55,16 +94,38 @@ pub fn Survey.open_stays(self) -> List<Stay> {
 // How promising the parade is for the ringmaster. From each minute, this follows the longest stay
 // that there's room for, and scores each new pattern that it meets more highly than the last.
 pub fn Survey.threat(self) -> Int {
+  claim never panics
+
   var total = 0
   for enters in 0..show_minutes {
+    invariant 0 <= total <= enters * 1_000_000
+
     var met = PatternSet()
     for minute in enters..show_minutes {
       if @is_full(minute) { break }
       met = met.plus(@in_ring[minute])
     }
 
+    prove 0 <= met.size() <= 7
     total += threat_growth.pow(met.size())
   }
 
   total
+}
+
+pub proof fn a_survey_counts_the_crowd(survey: Survey, parade: Parade) {
+  require survey.is_of(parade.horses), parade.waiting is none
+  claim every minute in 0..show_minutes {
+    survey.is_full(minute) == (parade.crowd(minute) == 3)
+  } by {
+    as_many_patterns_as_horses(parade, parade.horses.size, minute)
+  }
+}
+
+proof fn as_many_patterns_as_horses(parade: Parade, count: Int, minute: Int) {
+  require 0 <= count <= parade.horses.size
+  claim Pattern.all.count(pattern => is_seen(parade.horses[..count], minute, pattern))
+    == parade.horses[..count].count(horse => horse.stay.includes(minute))
+
+  if count > 0 { as_many_patterns_as_horses(parade, count - 1, minute) }
 }

@@ -1,5 +1,9 @@
 // One game: who plays each role, whose turn it is, and how it ends.
 import random { Rng }
+import ./players/grand_proof {
+  is_on_script, stays_on_script, the_script_forces_seven, the_script_has_room,
+}
+import ./players/grand_script { script }
 import ./players/painters { Painter, thrifty_choices }
 import ./players/ringmasters { Ringmaster }
 import ./rules/parade { Horse, Parade }
@@ -20,6 +24,13 @@ pub type Turn = ringmaster | painter | over(Ending)
 pub type Game { pub readonly cast: Cast, pub readonly parade: Parade, is_closed: Bool }
   // No more horses are sent than the stable holds.
   claim @parade.horses.size + Int(@parade.waiting is not none) <= @cast.horses()
+  // Only a person ends a parade early, and The Great Trotter's parade is always his plan's.
+  claim not @is_closed or @cast.ringmaster is none
+  claim if @cast.ringmaster == some(:grand) {
+    is_on_script(@parade.horses)
+      and (@parade.waiting is none
+        or @parade.waiting == script(@parade.horses).get(@parade.horses.size))
+  }
   // No move changes a painted horse or the players, and none is made once the game is over.
   claim every method {
     keeps_horses(old self, self)
@@ -122,6 +133,7 @@ pub fn Game.paint(edit self, pattern: Pattern) -> Bool {
   claim result == (@cast.painter is none and fits)
   claim if result { was_painted(old self, self, pattern) } else { identical(self, old self) }
 
+  proof painting_keeps_to_the_script(self)
   @person_may_paint() and @parade.paint(pattern)
 }
 
@@ -150,10 +162,55 @@ pub fn Game.play_page(edit self, edit rng: Rng) {
       and thrifty_choices(old @parade, sent).has(horse.pattern)
   }
 
+  claim never panics except ["deep recursion"]
+  claim terminates
+
+  proof trotter_always_has_a_horse(self)
+  proof painting_keeps_to_the_script(self)
   if @turn() == :ringmaster and @cast.ringmaster is some(ringmaster) {
     stay = ringmaster.choose(@parade, edit rng) else panic("the ringmaster has no horse to send")
     if not @parade.send(stay) { panic("the ringmaster chose a stay that isn't allowed") }
   } else if @cast.painter is some(painter) and painter.choose(@parade, edit rng) is some(pattern) {
     if not @parade.paint(pattern) { panic("the painter chose a pattern that isn't allowed") }
+  }
+}
+
+// Whoever paints, a game against The Great Trotter can end only with all seven patterns.
+pub proof fn trotter_always_gets_seven(game: Game) {
+  require game.cast.ringmaster == some(:grand)
+  claim game.parade.horses.size <= 36
+  claim if game.is_over() { game.parade.patterns_used() == 7 }
+
+  trotter_always_has_a_horse(game)
+}
+
+proof fn trotter_always_has_a_horse(game: Game) {
+  spec parade = game.parade
+  claim if game.cast.ringmaster == some(:grand)
+      and parade.waiting is none
+      and parade.patterns_used() < 7 {
+    script(parade.horses).get(parade.horses.size) is some(next)
+      and every minute in next.enters..next.leaves { parade.crowd(minute) < 3 }
+  }
+
+  if game.cast.ringmaster != some(:grand) or parade.waiting is not none { return }
+  if script(parade.horses).get(parade.horses.size) is some(next) {
+    the_script_has_room(parade, next)
+  } else {
+    the_script_forces_seven(parade)
+  }
+}
+
+proof fn painting_keeps_to_the_script(game: Game) {
+  claim if game.cast.ringmaster == some(:grand) and game.parade.waiting is some(stay) {
+    every pattern: Pattern { is_on_script(game.parade.horses + [Horse { stay, pattern }]) }
+  }
+
+  if game.cast.ringmaster == some(:grand) and game.parade.waiting is some(stay) {
+    prove every pattern: Pattern {
+      is_on_script(game.parade.horses + [Horse { stay, pattern }])
+    } by {
+      stays_on_script(game.parade.horses, Horse { stay, pattern })
+    }
   }
 }

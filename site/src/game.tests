@@ -109,3 +109,16 @@ test "two people's moves are taken and refused just as a plain list says" (moves
     expect game.parade.horses == horses and game.parade.waiting == waiting
   }
 }
+
+test "The Great Trotter gets all seven from a person, whatever is pressed" (
+  presses: List<Pattern>,
+) {
+  var rng = random.new(1), game = Game(Cast { ringmaster: :grand })
+  while not game.is_over() {
+    game.play_page(edit rng)
+    pressed = presses.get(game.parade.horses.size) else :dapple
+    expect game.paint(pressed) or Pattern.all.any(pattern => game.paint(pattern))
+  }
+
+  expect game.turn() == :over(:all_patterns) and game.parade.horses.size <= 36
+}

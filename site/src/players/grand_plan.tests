@@ -1,5 +1,5 @@
 // There are far too many whole games to play them all, so the first two tests try every answer to
-// each half of the plan. Together they cover every game.
+// each half of the plan. grand_proof.stet covers the whole games.
 import random
 import ../rules/helpers { stay }
 import ../rules/hindsight { peak }

@@ -149,3 +149,173 @@ proof fn layer_is_thin(horses: [Horse], sent: Int, acts: [Stay], goal: Int, minu
   claim crowd(layer(horses, sent, acts, goal), minute)
     <= if minute >= acts[acts.size - 1].leaves { 0 } else { layer_depth(acts, minute) }
 }
+
+// When the script has no horse left, every pattern is worn.
+pub proof fn the_script_forces_seven(parade: Parade) {
+  require is_on_script(parade.horses), script(parade.horses).size <= parade.horses.size
+  claim every pattern: Pattern { parade.is_worn(pattern) }
+
+  whole = act(parade.horses, 0, 3, [], 2)
+  act_reaches_its_goal(parade, 0, 3, [], 2)
+  unfold met(parade.horses, whole.stays.size, whole.span)
+}
+
+// Whether these stays are those of the horses that come after the first `sent`.
+spec fn were_sent(horses: [Horse], sent: Int, stays: [Stay]) -> Bool {
+  0 <= sent
+    and sent + stays.size <= horses.size
+    and every i, stay in stays { horses[sent + i].stay == stay }
+}
+
+spec fn each_meets(horses: [Horse], sent: Int, acts: [Stay], patterns: Int) -> Bool {
+  every part in acts { met(horses, sent, part) >= patterns }
+}
+
+proof fn act_reaches_its_goal(parade: Parade, sent: Int, depth: Int, acts: [Stay], start: Int) {
+  require may_go_on(depth, acts, start), each_meets(parade.horses, sent, acts, 3 * depth - 5)
+  require were_sent(parade.horses, sent, act(parade.horses, sent, depth, acts, start).stays)
+  decreases (depth, 4 - acts.size)
+
+  spec whole = act(parade.horses, sent, depth, acts, start)
+  claim met(parade.horses, sent + whole.stays.size, whole.span) >= 3 * depth - 2
+
+  horses = parade.horses
+  unfold act(horses, sent, depth, acts, start)
+  if depth == 1 {
+    last_horse_adds_one(parade, sent, whole.span)
+    return
+  }
+
+  part = act(horses, sent, depth - 1, [], start)
+  (row, then) = (acts + [part.span], sent + part.stays.size)
+  act_reaches_its_goal(parade, sent, depth - 1, [], start)
+  prove every earlier in acts { met(horses, then, earlier) >= 3 * depth - 5 } by {
+    meets_no_fewer(horses, sent, earlier, then, earlier)
+  }
+
+  if layer(horses, then, row, 3 * depth - 2).size > 0 {
+    layer_reaches_the_goal(parade, then, row, 3 * depth - 2)
+  } else {
+    act_reaches_its_goal(parade, then, depth, row, part.span.leaves + 1)
+  }
+}
+
+// The last horse of a layer meets one pattern short of the goal, and has to wear another.
+proof fn layer_reaches_the_goal(parade: Parade, sent: Int, acts: [Stay], goal: Int) {
+  require are_in_a_row(acts), acts.size > 0, each_meets(parade.horses, sent, acts, goal - 3)
+  require layer(parade.horses, sent, acts, goal).size > 0
+  require were_sent(parade.horses, sent, layer(parade.horses, sent, acts, goal))
+
+  spec stays = layer(parade.horses, sent, acts, goal)
+  claim met(parade.horses, sent + stays.size, cover(acts, 0, acts.size - 1)) >= goal
+
+  unfold layer(parade.horses, sent, acts, goal)
+  if variety_layer(parade.horses, sent, acts, goal).size > 0 {
+    variety_corners_the_painter(parade, sent, acts, goal)
+  } else {
+    sameness_corners_the_painter(parade, sent, acts, goal)
+  }
+
+  last_horse_adds_one(parade, sent + stays.size - 1, cover(acts, 0, acts.size - 1))
+}
+
+// Whether the last of these stays lies within the row, and meets one pattern short of the goal.
+spec fn corners(horses: [Horse], sent: Int, stays: [Stay], row: Stay, goal: Int) -> Bool {
+  stays.last() is some(last)
+    and is_within(last, row)
+    and met(horses, sent + stays.size - 1, last) >= goal - 1
+}
+
+proof fn variety_corners_the_painter(parade: Parade, sent: Int, acts: [Stay], goal: Int) {
+  require are_in_a_row(acts), acts.size > 0, variety_layer(parade.horses, sent, acts, goal).size > 0
+  require were_sent(parade.horses, sent, variety_layer(parade.horses, sent, acts, goal))
+
+  spec stays = variety_layer(parade.horses, sent, acts, goal)
+  spec row = cover(acts, 0, acts.size - 1)
+  claim corners(parade.horses, sent, stays, row, goal)
+
+  if stays.size == 2 { brings_a_new_pattern(parade, sent, stays[1], row) }
+}
+
+proof fn sameness_corners_the_painter(parade: Parade, sent: Int, acts: [Stay], goal: Int) {
+  require are_in_a_row(acts), acts.size == 4, each_meets(parade.horses, sent, acts, goal - 3)
+  require not splits_at(parade.horses, sent, acts, goal, 2)
+  require were_sent(parade.horses, sent, sameness_layer(parade.horses, sent, acts, goal))
+
+  spec stays = sameness_layer(parade.horses, sent, acts, goal)
+  claim corners(parade.horses, sent, stays, cover(acts, 0, 3), goal)
+
+  horses = parade.horses
+  (a, b, c, d) = inward(horses, sent, acts, goal)
+  (bb, cc) = (cover(acts, b, b), cover(acts, c, c))
+  (ab, bc, bd, cd) = (cover(acts, a, b), cover(acts, b, c), cover(acts, b, d), cover(acts, c, d))
+
+  // Acts a and b are alike, so the horse over a brings a new pattern to b.
+  meets_no_fewer(horses, sent, acts[0], sent, cover(acts, 0, 1))
+  meets_no_fewer(horses, sent, acts[a], sent, stays[0])
+  meets_no_fewer(horses, sent, acts[b], sent, bb)
+  brings_a_new_pattern(parade, sent, bb, ab)
+  prove met(horses, sent + 1, bb) >= goal - 2
+  if met(horses, sent + 1, bd) >= goal - 1 { return }
+
+  // The horse over c and d may bring it another.
+  if met(horses, sent + 1, cd) >= goal - 2 {
+    brings_a_new_pattern(parade, sent + 1, bb, bd)
+    return
+  }
+
+  // Otherwise c and d are alike too, so the horse over d brings a new pattern to c.
+  meets_no_fewer(horses, sent, acts[d], sent + 1, stays[1])
+  meets_no_fewer(horses, sent, acts[c], sent + 1, cc)
+  brings_a_new_pattern(parade, sent + 1, cc, cd)
+  prove met(horses, sent + 2, cc) >= goal - 2
+  if met(horses, sent + 2, bc) >= goal - 1 { return }
+
+  // And the one over b brings it another.
+  meets_no_fewer(horses, sent + 1, bb, sent + 2, bb)
+  brings_a_new_pattern(parade, sent + 2, cc, bc)
+}
+
+spec fn is_within(inner: Stay, outer: Stay) -> Bool {
+  outer.enters <= inner.enters and inner.leaves <= outer.leaves
+}
+
+// A longer stay, or a later look, meets all the same patterns. If it meets no more, it meets no
+// others.
+proof fn meets_no_fewer(horses: [Horse], sent: Int, inner: Stay, later: Int, outer: Stay) {
+  require sent <= later, is_within(inner, outer)
+  claim met(horses, sent, inner) <= met(horses, later, outer)
+  claim met(horses, sent, inner) < met(horses, later, outer) or every pattern: Pattern {
+    meets_pattern(horses, sent, inner, pattern) == meets_pattern(horses, later, outer, pattern)
+  }
+
+  prove every pattern: Pattern {
+    not meets_pattern(horses, sent, inner, pattern) or meets_pattern(horses, later, outer, pattern)
+  }
+}
+
+// A horse that meets all the patterns in a stretch of the show wears one that's new to it. So any
+// neighbor within that stretch then meets one more.
+proof fn brings_a_new_pattern(parade: Parade, at: Int, neighbor: Stay, stretch: Stay) {
+  require 0 <= at < parade.horses.size, parade.horses[at].stay.meets(neighbor)
+  require is_within(parade.horses[at].stay, stretch), is_within(neighbor, stretch)
+  require met(parade.horses, at, stretch) <= met(parade.horses, at, parade.horses[at].stay)
+  claim met(parade.horses, at + 1, neighbor) > met(parade.horses, at, neighbor)
+
+  (horses, horse) = (parade.horses, parade.horses[at])
+  meets_no_fewer(horses, at, horse.stay, at, stretch)
+  prove not meets_pattern(horses, at, horse.stay, horse.pattern)
+  prove not meets_pattern(horses, at, neighbor, horse.pattern)
+  prove meets_pattern(horses, at + 1, neighbor, horse.pattern)
+  meets_no_fewer(horses, at, neighbor, at + 1, neighbor)
+}
+
+proof fn last_horse_adds_one(parade: Parade, at: Int, row: Stay) {
+  require 0 <= at < parade.horses.size, is_within(parade.horses[at].stay, row)
+
+  spec stay = parade.horses[at].stay
+  claim met(parade.horses, at + 1, row) > met(parade.horses, at, stay) >= 0
+
+  brings_a_new_pattern(parade, at, stay, stay)
+  meets_no_fewer(parade.horses, at + 1, stay, at + 1, row)
+}

@@ -114,3 +114,17 @@ test "the bars lie over their minutes and in their patterns' rows" {
   leader = tab.bounding_box(css(".performer text", text: "Clover"))
   expect leader.x > tab.bounding_box(css(".performer text", text: "Domino")).x
 }
+
+test "a press on the chart stops the repainting at that minute, and changes neither painting" {
+  tab = finished_chain()
+  wait(2700ms)
+  tab.point_at(css(".lens"), 6.5, 0.5)
+  tab.pointer_down()
+  tab.pointer_up()
+  expect bars(tab) == with_hindsight
+  expect ring(tab) == "In the ring: Domino in Dapple, Biscuit in Leopard"
+  tab.click("Moons")
+  tab.press("4")
+  tab.click("As painted")
+  expect bars(tab) == as_dot_painted
+}

@@ -25,6 +25,8 @@ pub fn company(parade: Parade, stay: Stay) -> Text {
 
 // Says where a stay would overfill the ring, if it would.
 pub fn overcrowding(parade: Parade, stay: Stay) -> Text? {
+  claim (result is none) == parade.has_room_for(stay)
+
   for minute in stay.enters..stay.leaves {
     if parade.crowd(minute) == ring_capacity {
       return "The ring already holds three in minute {minute}. Keep out of the red."
@@ -36,6 +38,8 @@ pub fn overcrowding(parade: Parade, stay: Stay) -> Text? {
 
 // Says why the waiting horse can't have this pattern.
 pub fn clash(parade: Parade, pattern: Pattern) -> Text? {
+  claim (result is not none) == (parade.waiting is some(sent) and parade.clashes(sent, pattern))
+
   stay = try parade.waiting
   other = try parade.horses.find_where(horse => horse.pattern == pattern and horse.stay.meets(stay))
   "{next_name(parade)} meets {name_of(other)}, who already wears {pattern.label}."

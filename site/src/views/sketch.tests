@@ -131,3 +131,25 @@ test "two people take turns, and a double click doesn't paint the horse that it 
   expect tab.is_disabled("End parade")
   expect bars(tab) == ["Apple, 5 to 6, Moons", "Biscuit, 20 to 25, unpainted"]
 }
+
+test "Enter first shows the slider's stay, and only then sends it" {
+  tab = open_game("Play against Dot")
+  tab.press_in("Leaves", "enter")
+  expect bars(tab) == [] and prompt(tab)[0] == "Apple would stay from 3 to 9"
+  tab.press_in("Leaves", "enter")
+  expect bars(tab) == ["Apple, 3 to 9, unpainted"]
+}
+
+test "Suggest waits for the ringmaster's turn, and finds the last room in the ring" {
+  tab = open_game("Two players, one screen")
+  for (enters, leaves, key) in [(0, 36, "1"), (0, 36, "2"), (0, 20, "3"), (21, 36, "3")] {
+    send(tab, enters, leaves)
+    tab.click("Suggest")
+    tab.press(key)
+    expect tab.count(css(".sketch")) == 0
+  }
+
+  tab.click("Suggest")
+  tab.click("Send in")
+  expect bars(tab)[4] == "Ember, 20 to 21, unpainted"
+}

@@ -5,6 +5,9 @@
 // An act of depth 1 is a lone horse. An act of depth 2 or 3 is up to four acts of the depth below,
 // a minute apart, with one more layer of horses over them. Those overlap one another only in the
 // gaps, so the crowd grows by one while the patterns grow by three: from 1 to 4 to 7.
+//
+// The claims here say that the code follows grand_script.stet. grand_proof.stet shows that it
+// works.
 import ../rules/parade { Horse, ring_capacity }
 import ../rules/pattern { Pattern }
 import ../rules/stay { Minute, Stay }
@@ -178,10 +181,4 @@ proof fn meets_in_some_minute(horses: [Horse], sent: Int, stay: Stay, pattern: P
   require 0 <= sent <= horses.size
   claim meets_pattern(horses, sent, stay, pattern)
     == any minute in stay.enters..stay.leaves { is_seen(horses[..sent], minute, pattern) }
-
-  prove every i, horse in horses {
-    if i < sent and horse.pattern == pattern and horse.stay.meets(stay) {
-      is_seen(horses[..sent], max(stay.enters, horse.stay.enters), pattern)
-    }
-  }
 }

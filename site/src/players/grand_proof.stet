@@ -28,6 +28,7 @@ spec fn agree(a: [Stay], b: [Stay], last: Int) -> Bool {
     and every i in 0..min(a.size, last + 1) { a[i] == b[i] }
 }
 
+// What an act asks for, up to the next horse, depends only on the horses that have been painted.
 proof fn act_ignores_the_future(
   now: [Horse],
   later: [Horse],
@@ -44,8 +45,6 @@ proof fn act_ignores_the_future(
   claim agree(a.stays, b.stays, now.size - sent)
   claim sent + a.stays.size > now.size or a == b
 
-  unfold act(now, sent, depth, acts, start)
-  unfold act(later, sent, depth, acts, start)
   if depth == 1 { return }
   act_ignores_the_future(now, later, sent, depth - 1, [], start)
   part = act(now, sent, depth - 1, [], start)
@@ -76,10 +75,6 @@ proof fn layer_ignores_the_future(
 proof fn met_ignores_the_future(now: [Horse], later: [Horse], sent: Int, stay: Stay) {
   require later.starts_with(now), sent <= now.size
   claim met(now, sent, stay) == met(later, sent, stay)
-
-  prove every pattern: Pattern {
-    meets_pattern(now, sent, stay, pattern) == meets_pattern(later, sent, stay, pattern)
-  }
 }
 
 // There's always room for the script's next horse.
@@ -113,6 +108,7 @@ spec fn layer_depth(acts: [Stay], minute: Int) -> Int {
   if acts.any(part => part.includes(minute)) { 1 } else { 2 }
 }
 
+// The rest of an act has at most `depth` horses at once, and only its layer reaches back.
 proof fn act_keeps_to_its_depth(
   horses: [Horse],
   sent: Int,
@@ -134,7 +130,6 @@ proof fn act_keeps_to_its_depth(
       layer_depth(acts, minute)
     }
 
-  unfold act(horses, sent, depth, acts, start)
   if depth == 1 { return }
   act_keeps_to_its_depth(horses, sent, depth - 1, [], start, minute)
   part = act(horses, sent, depth - 1, [], start)
@@ -155,9 +150,7 @@ pub proof fn the_script_forces_seven(parade: Parade) {
   require is_on_script(parade.horses), script(parade.horses).size <= parade.horses.size
   claim every pattern: Pattern { parade.is_worn(pattern) }
 
-  whole = act(parade.horses, 0, 3, [], 2)
   act_reaches_its_goal(parade, 0, 3, [], 2)
-  unfold met(parade.horses, whole.stays.size, whole.span)
 }
 
 // Whether these stays are those of the horses that come after the first `sent`.
@@ -171,6 +164,7 @@ spec fn each_meets(horses: [Horse], sent: Int, acts: [Stay], patterns: Int) -> B
   every part in acts { met(horses, sent, part) >= patterns }
 }
 
+// An act of depth 1, 2 or 3 that's played to its end has at least 1, 4 or 7 patterns.
 proof fn act_reaches_its_goal(parade: Parade, sent: Int, depth: Int, acts: [Stay], start: Int) {
   require may_go_on(depth, acts, start), each_meets(parade.horses, sent, acts, 3 * depth - 5)
   require were_sent(parade.horses, sent, act(parade.horses, sent, depth, acts, start).stays)
@@ -180,11 +174,7 @@ proof fn act_reaches_its_goal(parade: Parade, sent: Int, depth: Int, acts: [Stay
   claim met(parade.horses, sent + whole.stays.size, whole.span) >= 3 * depth - 2
 
   horses = parade.horses
-  unfold act(horses, sent, depth, acts, start)
-  if depth == 1 {
-    last_horse_adds_one(parade, sent, whole.span)
-    return
-  }
+  if depth == 1 { return }
 
   part = act(horses, sent, depth - 1, [], start)
   (row, then) = (acts + [part.span], sent + part.stays.size)
@@ -209,7 +199,6 @@ proof fn layer_reaches_the_goal(parade: Parade, sent: Int, acts: [Stay], goal: I
   spec stays = layer(parade.horses, sent, acts, goal)
   claim met(parade.horses, sent + stays.size, cover(acts, 0, acts.size - 1)) >= goal
 
-  unfold layer(parade.horses, sent, acts, goal)
   if variety_layer(parade.horses, sent, acts, goal).size > 0 {
     variety_corners_the_painter(parade, sent, acts, goal)
   } else {
@@ -288,10 +277,6 @@ proof fn meets_no_fewer(horses: [Horse], sent: Int, inner: Stay, later: Int, out
   claim met(horses, sent, inner) < met(horses, later, outer) or every pattern: Pattern {
     meets_pattern(horses, sent, inner, pattern) == meets_pattern(horses, later, outer, pattern)
   }
-
-  prove every pattern: Pattern {
-    not meets_pattern(horses, sent, inner, pattern) or meets_pattern(horses, later, outer, pattern)
-  }
 }
 
 // A horse that meets all the patterns in a stretch of the show wears one that's new to it. So any
@@ -304,12 +289,13 @@ proof fn brings_a_new_pattern(parade: Parade, at: Int, neighbor: Stay, stretch: 
 
   (horses, horse) = (parade.horses, parade.horses[at])
   meets_no_fewer(horses, at, horse.stay, at, stretch)
-  prove not meets_pattern(horses, at, horse.stay, horse.pattern)
+
+  // The horse's pattern differs from all that it meets, and so from all that its neighbor does.
   prove not meets_pattern(horses, at, neighbor, horse.pattern)
-  prove meets_pattern(horses, at + 1, neighbor, horse.pattern)
   meets_no_fewer(horses, at, neighbor, at + 1, neighbor)
 }
 
+// Once a horse is painted, the row that it's in has more patterns than that horse met.
 proof fn last_horse_adds_one(parade: Parade, at: Int, row: Stay) {
   require 0 <= at < parade.horses.size, is_within(parade.horses[at].stay, row)
 
@@ -317,5 +303,4 @@ proof fn last_horse_adds_one(parade: Parade, at: Int, row: Stay) {
   claim met(parade.horses, at + 1, row) > met(parade.horses, at, stay) >= 0
 
   brings_a_new_pattern(parade, at, stay, stay)
-  meets_no_fewer(parade.horses, at + 1, stay, at + 1, row)
 }

@@ -104,11 +104,13 @@ pub proof fn never_four_in_the_ring(parade: Parade, minute: Int, a: Int, b: Int,
   require 0 <= a < b < c < d < parade.horses.size
   claim any i in [a, b, c, d] { not parade.horses[i].stay.includes(minute) }
 
-  is_counted(parade.horses, minute, 0, a, b)
-  is_counted(parade.horses, minute, b, b, c)
-  is_counted(parade.horses, minute, c, c, d)
-  is_counted(parade.horses, minute, d, d, parade.horses.size)
-  prove parade.crowd(minute) <= 3
+  // Each of the four would add one to the crowd.
+  prove parade.crowd(minute) >= [a, b, c, d].count(i => parade.horses[i].stay.includes(minute)) by {
+    is_counted(parade.horses, minute, 0, a, b)
+    is_counted(parade.horses, minute, b, b, c)
+    is_counted(parade.horses, minute, c, c, d)
+    is_counted(parade.horses, minute, d, d, parade.horses.size)
+  }
 }
 
 // A horse that's in the ring adds one to the count, between any two positions around it.

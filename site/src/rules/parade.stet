@@ -39,7 +39,11 @@ pub fn Parade.crowd(self, minute: Int) -> Int { headcount(@horses, @waiting, min
 
 pub fn Parade.painting(self) -> List<Pattern> { @horses.map(horse => horse.pattern) }
 
-pub fn Parade.patterns_used(self) -> Int { variety(@painting()) }
+pub fn Parade.patterns_used(self) -> Int {
+  claim result == Pattern.all.count(pattern => any horse in @horses { horse.pattern == pattern })
+
+  variety(@painting())
+}
 
 pub fn Parade.is_worn(self, pattern: Pattern) -> Bool {
   @horses.any(horse => horse.pattern == pattern)

@@ -128,3 +128,15 @@ test "a press on the chart stops the repainting at that minute, and changes neit
   tab.click("As painted")
   expect bars(tab) == as_dot_painted
 }
+
+test "scrolling the page with a finger on the chart doesn't stop the repainting" {
+  tab = finished_chain()
+  tab.resize(390, 500)
+  wait(2100ms)
+  tab.finger_down(css(".lens"), 20.5, 0.1)
+  tab.finger_move(css(".lens"), 20.5, -0.4)
+  tab.finger_up()
+  expect bars(tab)[1] == "Biscuit, 6 to 9, unpainted"
+  wait(10s)
+  expect bars(tab) == with_hindsight and tab.value("Minute in the ring") == "1"
+}

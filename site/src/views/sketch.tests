@@ -1,4 +1,4 @@
-import test_tabs { BrowserTab, css, wait }
+import test_tabs { BrowserTab, css, open_tab, wait }
 import ../steps { bars, open_game, prompt, send, tally }
 
 with test_tabs
@@ -152,4 +152,17 @@ test "Suggest waits for the ringmaster's turn, and finds the last room in the ri
   tab.click("Suggest")
   tab.click("Send in")
   expect bars(tab)[4] == "Ember, 20 to 21, unpainted"
+}
+
+test "a double click on an opponent starts the game, and sends no horse" {
+  tab = open_tab("/")
+  tab.double_click("Play against Dot")
+  expect prompt(tab)[0] == "Drag across the chart to send in Apple" and bars(tab) == []
+}
+
+test "a painter's double click on a row doesn't send the ringmaster's next horse" {
+  tab = open_game("Two players, one screen")
+  send(tab, 2, 9)
+  tab.double_click(css(".offer.row-stars"))
+  expect bars(tab) == ["Apple, 2 to 9, Stars"]
 }

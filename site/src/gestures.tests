@@ -1,0 +1,84 @@
+// No move can be taken back, so one gesture must do one thing. These tests find the controls of
+// each screen for themselves, so they also cover any that are added later.
+import test_tabs { BrowserTab, css, open_tab, wait }
+import ./steps { bars, send }
+
+with test_tabs
+
+type Screen = programme | sketching | two_players | last_horse | repainting | rules | question
+
+// The pots are all alike, and so are the rows, so the last of each stands for the rest.
+const controls = "button:enabled:not(.pot), input, .pad, .lens, :is(.pot, .offer):last-child"
+
+// Loads the page afresh, and plays up to this screen.
+fn reach(tab: BrowserTab, screen: Screen) {
+  tab.reload()
+  match screen {
+    :programme => return
+    :two_players => {
+      tab.click("Two players, one screen")
+      send(tab, 2, 9)
+      return
+    }
+    :last_horse => {
+      tab.click("Play against The Great Trotter")
+      for key in 1..=6 {
+        wait(800ms)
+        tab.press("{key}")
+      }
+
+      wait(800ms)
+      return
+    }
+    else => {
+      tab.click("Play against Dot")
+      send(tab, 2, 9)
+    }
+  }
+
+  match screen {
+    :sketching => tab.type("Leaves", "12")
+    :repainting => tab.click("End parade")
+    :rules => tab.click("How to play")
+    else => tab.click("New game")
+  }
+
+  wait(if screen == :repainting { 2100ms } else { 600ms })
+}
+
+// The horses, and which painting is on show.
+fn progress(tab: BrowserTab) -> List<Text> { bars(tab) + tab.texts(css("[aria-pressed=true]")) }
+
+test "a double click on any control does no more than a click" {
+  set_time_limit(4m)
+  screen = Screen.all[each(0..Screen.all.size)]
+  tab = open_tab("/")
+  reach(tab, screen)
+  frame = if screen is :rules | :question { "dialog" } else { ".page" }
+  corner = tab.bounding_box(css(frame))
+  for box in tab.bounding_boxes(css("{frame} :is({controls})")) {
+    (x, y) = (box.x + box.width / 2.0 - corner.x, box.y + box.height / 2.0 - corner.y)
+    reach(tab, screen)
+    tab.point_at(css(frame), x, y)
+    tab.pointer_down()
+    tab.pointer_up()
+    after_one_click = progress(tab)
+
+    reach(tab, screen)
+    tab.point_at(css(frame), x, y)
+    tab.double_click(css(frame))
+    expect progress(tab) == after_one_click
+  }
+}
+
+test "a finger that scrolls the page over the chart changes nothing" {
+  screen = each(Screen.sketching, Screen.two_players, Screen.last_horse, Screen.repainting)
+  tab = open_tab("/")
+  tab.resize(390, 640)
+  reach(tab, screen)
+  before = tab.screen()
+  tab.finger_down(css(".track"), 200.0, 120.0)
+  tab.finger_move(css(".track"), 200.0, 20.0)
+  tab.finger_up()
+  expect tab.screen() == before
+}

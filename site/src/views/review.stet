@@ -4,7 +4,8 @@ import ../finale
 import ../rules/stay { Stay, show_minutes }
 import ./timeline { Span, minute_under }
 
-// Lies over the chart. Pointing at a minute shows it in the ring, unless the parade is running.
+// Lies over the chart. Pointing at a minute shows it in the ring. While the parade is running that
+// takes a click, since a finger that comes down may only be scrolling.
 pub view Review() {
   live is_resting = finale.phase is :with_hindsight | :as_painted
 
@@ -13,8 +14,8 @@ pub view Review() {
     class="lens"
     viewBox="0 0 {show_minutes} 1"
     preserveAspectRatio="none"
-    aria-hidden="true"
-    on.pointerdown={finale.look_at(minute_under(event))}
+    role="presentation"
+    on.click={finale.look_at(minute_under(event))}
     on.pointermove={if @is_resting { finale.look_at(minute_under(event)) }}
   ></svg>
   <div class="controls">

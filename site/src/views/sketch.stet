@@ -75,8 +75,9 @@ fn release(pointer: PointerEvent) {
   if not pointer.touch and -reach <= pointer.y <= pointer.height + reach { submit() }
 }
 
-fn interrupt(pointer: PointerEvent) {
-  held = grip_of(pointer) else return
+// Calls off the drag, and puts back the sketch that it replaced.
+fn interrupt() {
+  held = @grip else return
   @grip = none
   draw(held.replaced)
 }
@@ -90,9 +91,12 @@ pub view Pad() {
     preserveAspectRatio="none"
     aria-hidden="true"
     on.pointerdown={press(event)}
+    // A double click's second press may have been meant for a control that has just gone. Only
+    // mousedown, which follows pointerdown, says which press this is.
+    on.mousedown={if event.click_count > 1 { interrupt() }}
     on.pointermove={stretch(event)}
     on.pointerup={release(event)}
-    on.pointercancel={interrupt(event)}
+    on.pointercancel={if grip_of(event) is not none { interrupt() }}
   >
     for minute in 0..show_minutes { <rect x={minute} width="1" height="1"/> }
   </svg>

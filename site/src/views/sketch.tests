@@ -166,3 +166,15 @@ test "a painter's double click on a row doesn't send the ringmaster's next horse
   tab.double_click(css(".offer.row-stars"))
   expect bars(tab) == ["Apple, 2 to 9, Stars"]
 }
+
+test "Enter that's held down on the slider sends only one horse" {
+  tab = open_game("Play against Dot")
+  tab.press_in("Leaves", "right")
+  tab.key_down("enter")
+  for _ in 0..20 {
+    wait(100ms)
+    tab.key_repeat("enter")
+  }
+
+  expect bars(tab) == ["Apple, 3 to 10, Dapple"]
+}

@@ -5,7 +5,15 @@ import ./steps { bars, send }
 
 with test_tabs
 
-type Screen = programme | sketching | two_players | last_horse | repainting | rules | question
+type Screen =
+  | programme
+  | sketching
+  | painting
+  | two_players
+  | last_horse
+  | repainting
+  | rules
+  | question
 
 // The pots are all alike, and so are the rows, so the last of each stands for the rest.
 const controls = "button:enabled:not(.pot), input, .pad, .lens, :is(.pot, .offer):last-child"
@@ -20,14 +28,15 @@ fn reach(tab: BrowserTab, screen: Screen) {
       send(tab, 2, 9)
       return
     }
-    :last_horse => {
+    :painting | :last_horse => {
       tab.click("Play against The Great Trotter")
+      wait(800ms)
+      if screen == :painting { return }
       for key in 1..=6 {
-        wait(800ms)
         tab.press("{key}")
+        wait(800ms)
       }
 
-      wait(800ms)
       return
     }
     else => {
@@ -81,4 +90,25 @@ test "a finger that scrolls the page over the chart changes nothing" {
   tab.finger_move(css(".track"), 200.0, 20.0)
   tab.finger_up()
   expect tab.screen() == before
+}
+
+test "a key that's held down on any control does no more than its first press did" {
+  set_time_limit(2m)
+  screen = each(Screen.sketching, Screen.painting, Screen.two_players)
+  key = each("enter", "space", "3")
+  tab = open_tab("/")
+  reach(tab, screen)
+  for place in 0..=tab.count(css("button:enabled, input")) {
+    reach(tab, screen)
+    for _ in 0..place { tab.press("tab") }
+
+    // By the time that the key repeats, the page has moved and it's the person's turn again.
+    tab.key_down(key)
+    wait(800ms)
+    after_one_press = progress(tab)
+    for _ in 0..3 { tab.key_repeat(key) }
+
+    expect progress(tab) == after_one_press
+    tab.key_up(key)
+  }
 }

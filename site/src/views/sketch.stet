@@ -108,7 +108,10 @@ pub view Handles() {
     class="handles"
     class.idle={not @is_shown}
     on.input={@is_shown = true}
-    on.keydown.enter={if @is_shown { submit() } else { @is_shown = true }}
+    on.keydown.enter={
+      if event.repeat { return }
+      if @is_shown { submit() } else { @is_shown = true }
+    }
   >
     <Slider
       aria-label="The next stay"

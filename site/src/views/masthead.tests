@@ -65,3 +65,30 @@ test "the spoiler's recipe forces seven patterns from Dot" {
   expect tab.is_visible("The paintbox is empty! You forced 7 patterns.")
   expect tab.is_visible("Gold ribbon!")
 }
+
+test "the browser asks before a reload loses an unfinished parade, in any role" {
+  opponent = each("Play against Dot", "Play against Bertie", "Two players, one screen")
+  tab = open_game(opponent)
+  if opponent == "Play against Bertie" { wait(1s) } else { send(tab, 0, 4) }
+  tab.press("1")
+  tab.reload()
+  expect tab.browser_messages() == ["Leave site?"]
+}
+
+test "it doesn't ask about a parade that's empty, finished, already left or only watched" {
+  tab = open_game("Play against Dot")
+  tab.reload()
+  tab.click("Play against Dot")
+  send(tab, 0, 4)
+  tab.click("End parade")
+  tab.reload()
+  tab.click("Play against Dot")
+  send(tab, 0, 4)
+  tab.click("New game")
+  tab.click("Leave")
+  tab.reload()
+  tab.click("Watch the page play itself")
+  wait(3s)
+  tab.reload()
+  expect tab.browser_messages() == []
+}

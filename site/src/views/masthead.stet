@@ -1,15 +1,25 @@
 // The title, with the ways to the rules and back to the programme.
 import icons { Icon }
+import router
 import widgets/dialog
 import ../show
 import ./help { Help }
+
+const leaving_question = "Leave this parade?"
+
+// A game isn't saved, so a reload, Back or closing the tab would lose it too.
+task ask_before_unloading {
+  run while show.is_open and show.game.has_work_to_lose()
+
+  await router.ask_before_leaving(leaving_question)
+}
 
 action go_to_programme() {
   skip if running
 
   if show.game.has_work_to_lose() {
     is_sure = await dialog.confirm(
-      "Leave this parade?",
+      leaving_question,
       detail: "It isn't finished, so it won't be kept or win a ribbon.",
       accept: "Leave",
       decline: "Keep playing",

@@ -178,3 +178,14 @@ test "Enter that's held down on the slider sends only one horse" {
 
   expect bars(tab) == ["Apple, 3 to 10, Dapple"]
 }
+
+test "End parade isn't offered until the page has painted the horse" {
+  tab = open_game("Play against Dot")
+  send(tab, 0, 4)
+  tab.press_in("Leaves", "right")
+  tab.press("enter")
+  expect tab.is_disabled("End parade")
+  wait(700ms)
+  tab.click("End parade")
+  expect tally(tab) == ["2 of 40", "2", "2"]
+}

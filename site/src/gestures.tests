@@ -1,7 +1,7 @@
 // No move can be taken back, so one gesture must do one thing. These tests find the controls of
 // each screen for themselves, so they also cover any that are added later.
 import test_tabs { BrowserTab, css, open_tab, wait }
-import ./steps { bars, send }
+import ./steps { bars, open_game, prompt, send }
 
 with test_tabs
 
@@ -111,4 +111,30 @@ test "a key that's held down on any control does no more than its first press di
     expect progress(tab) == after_one_press
     tab.key_up(key)
   }
+}
+
+test "a ringmaster's button does something just when it looks ready" {
+  tab = open_game(each("Play against Dot", "Two players, one screen"))
+  horses = each(0, 1, 3)
+  for _ in 0..horses {
+    send(tab, 0, 4)
+    for key in ["1", "2", "3"] { tab.press(key) }
+  }
+
+  has_a_horse_waiting = each(false, true)
+  if has_a_horse_waiting {
+    tab.click("Suggest")
+    tab.click("Send in")
+  }
+
+  has_a_sketch = each(false, true)
+  if has_a_sketch { tab.type("Leaves", "35") }
+
+  place = each(1..=tab.count(css(".buttons > *")))
+  button = css(".buttons > :nth-child({place})")
+  if tab.is_disabled(button) { return }
+  looks_ready = not (tab.attribute(button, "class") else "").contains("idle")
+  before = prompt(tab)
+  tab.click(button)
+  expect (prompt(tab) != before) == looks_ready
 }

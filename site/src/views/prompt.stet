@@ -51,15 +51,12 @@ view RingmasterTurn() {
 // Suggest and Send in are never disabled outright, so that a keyboard keeps its place between
 // turns.
 view RingmasterButtons() {
+  may_send = show.game.person_may_send()
+
   <div class="buttons">
-    <button
-      disabled={show.game.parade.horses.is_empty() or show.game.person_may_paint()}
-      on.click={show.close()}
-    >
-      "End parade"
-    </button>
-    <button on.click={sketch.suggest()}>"Suggest"</button>
-    <button class="primary" class.idle={not sketch.fits} on.click={sketch.submit()}>
+    <button disabled={not show.game.may_close()} on.click={show.close()}>"End parade"</button>
+    <button class.idle={not may_send} on.click={sketch.suggest()}>"Suggest"</button>
+    <button class="primary" class.idle={not (may_send and sketch.fits)} on.click={sketch.submit()}>
       "Send in"
     </button>
   </div>

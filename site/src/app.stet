@@ -1,6 +1,7 @@
 import widgets/dialog
 import widgets/shortcuts
 import ./art/coats { CoatTiles }
+import ./backstage
 import ./ribbons { Shelf, prize }
 import ./rules/pattern { Pattern }
 import ./show
@@ -25,6 +26,10 @@ claim before Sitting.leave(sitting) {
 claim before Shelf.add(_, cast, won) {
   any prize(game) returned ribbon { game.cast == cast and ribbon == some(won) }
 }
+
+// Nothing else writes to the browser's storage, or makes an empty shelf to put there.
+claim never uses Storage.set except [backstage.shelve, backstage.saved_shelf]
+claim never uses Shelf.new except [backstage.saved_shelf]
 
 const pot_keys: List<shortcuts.Command<Pattern>> = Pattern.all.map(pattern => {
   shortcuts.Command { id: pattern, label: pattern.label, keys: "{Int(pattern) + 1}" }

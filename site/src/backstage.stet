@@ -1,5 +1,6 @@
 // What the page does by itself in a game: it makes its own moves, and keeps the ribbons.
 import storage
+import ./game { Game }
 import ./ribbons { Shelf, prize }
 import ./show
 
@@ -7,7 +8,7 @@ import ./show
 const painter_pause = 600ms
 const ringmaster_pause = 750ms
 
-live saved_shelf = storage.slot("ribbons", Shelf {})
+live saved_shelf = storage.slot("ribbons", Shelf())
 pub live shelf = @saved_shelf.value
 
 task play_for_the_page {
@@ -23,7 +24,11 @@ task play_for_the_page {
 task award_ribbon {
   run while show.game.is_over()
 
-  game = show.game
+  shelve(show.game)
+}
+
+// This is the only code that may write to the browser's storage, by a claim in app.stet.
+fn shelve(game: Game) {
   won = prize(game) else return
   cast = game.cast
   @saved_shelf.change(it => it.add(cast, won))

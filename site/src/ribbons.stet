@@ -68,9 +68,15 @@ spec fn best_of(is_gold: Bool, is_silver: Bool, is_bronze: Bool) -> Ribbon? {
 }
 
 // The best ribbon won against each opponent. It is saved, so renaming a player loses its ribbon.
-pub data Shelf { best: Map<Text, Ribbon> = Map() }
+pub type Shelf { best: Map<Text, Ribbon> = Map() }
+  // A ribbon is never lost, or swapped for a worse one.
+  claim every method {
+    every name, before in old @best { @best.get(name) is some(after) and Int(after) <= Int(before) }
+  }
 
-Shelf is Json
+pub Shelf is Json
+
+pub fn Shelf.new() -> Shelf { Shelf {} }
 
 fn opponent(cast: Cast) -> Text { cast.ringmaster?.name else cast.painter?.name else "" }
 
@@ -83,11 +89,6 @@ pub fn Shelf.add(edit self, cast: Cast, won: Ribbon) {
     == best_of(won == :gold or held == some(:gold), won == :silver or held == some(:silver), true)
   claim every name: Text {
     name == opponent(cast) or @best.get(name) == old @best.get(name)
-  }
-
-  // A ribbon is never lost, or swapped for a worse one.
-  claim every name, before in old @best {
-    @best.get(name) is some(after) and Int(after) <= Int(before)
   }
 
   if @against(cast) is some(kept) and Int(kept) <= Int(won) { return }

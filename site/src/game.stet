@@ -31,16 +31,26 @@ pub type Game { pub readonly cast: Cast, pub readonly parade: Parade, is_closed:
       and (@parade.waiting is none
         or @parade.waiting == script(@parade.horses).get(@parade.horses.size))
   }
-  // No move changes a painted horse or the players, and none is made once the game is over.
+  // No move takes back a horse, or changes it or the players, and none is made once the game is
+  // over.
   claim every method {
     keeps_horses(old self, self)
       and @cast == old @cast
       and (not old @is_over() or identical(self, old self))
   }
 
-// Whether `later` still has all of `earlier`'s horses, each with its stay and its pattern.
+// Whether `later` still has all of `earlier`'s horses, each with its stay and its pattern. One that
+// was waiting has the same stay, whether or not it has been painted since.
 pub spec fn keeps_horses(earlier: Game, later: Game) -> Bool {
-  earlier.parade.horses.size <= later.parade.horses.size
+  painted = earlier.parade.horses.size
+  next = if later.parade.horses.get(painted) is some(horse) {
+    some(horse.stay)
+  } else {
+    later.parade.waiting
+  }
+
+  painted <= later.parade.horses.size
+    and (earlier.parade.waiting is none or earlier.parade.waiting == next)
     and every i, horse in earlier.parade.horses { later.parade.horses[i] == horse }
 }
 

@@ -10,7 +10,7 @@ pub type Sitting {
   // Counts the games, so that whatever belongs to one can start afresh with the next.
   pub readonly round: Int,
 }
-  // A game that's in play is never replaced, and its painted horses stay as they are.
+  // A game that's in play is never replaced, and its horses stay as they are.
   claim every method {
     if old @is_in_play() {
       @round == old @round and @game.cast == old @game.cast and keeps_horses(old @game, @game)

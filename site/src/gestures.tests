@@ -138,3 +138,25 @@ test "a ringmaster's button does something just when it looks ready" {
   tab.click(button)
   expect (prompt(tab) != before) == looks_ready
 }
+
+// No claim stops show.stet from putting back an earlier game, so this looks for a way to do it.
+test "no key or control takes back a painted horse" {
+  set_time_limit(2m)
+  screen = each(Screen.sketching, Screen.last_horse)
+  tab = open_tab("/")
+  reach(tab, screen)
+  painted = bars(tab).filter(bar => not bar.ends_with("unpainted"))
+  letters = "a b c d e f g h i j k l m n o p q r s t u v w x y z"
+  for key in "{letters} ctrl+z backspace delete left escape".words() {
+    tab.press(key)
+    expect bars(tab).starts_with(painted)
+  }
+
+  for place in 0..=tab.count(css("button:enabled, input")) {
+    reach(tab, screen)
+    for _ in 0..place { tab.press("tab") }
+
+    tab.press("enter")
+    expect bars(tab).starts_with(painted)
+  }
+}

@@ -27,7 +27,7 @@ claim before Shelf.add(_, cast, won) {
   any prize(game) returned ribbon { game.cast == cast and ribbon == some(won) }
 }
 
-// Nothing else writes to the browser's storage, or makes an empty shelf to put there.
+// Only `shelve` saves anything, and nothing makes an empty shelf to save over the real one.
 claim never uses Storage.set except [backstage.shelve, backstage.saved_shelf]
 claim never uses Shelf.new except [backstage.saved_shelf]
 

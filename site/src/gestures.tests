@@ -1,5 +1,5 @@
-// No move can be taken back, so one gesture must do one thing. These tests find the controls of
-// each screen for themselves, so they also cover any that are added later.
+// No move can be taken back, so one gesture must do one thing. These tests find each screen's
+// buttons and fields for themselves, so they also cover any that are added later.
 import test_tabs { BrowserTab, css, open_tab, wait }
 import ./steps { bars, open_game, prompt, send }
 

@@ -16,6 +16,14 @@ expect names.size == full_stable and Set.of(names).size == full_stable
 
 pub fn name_of(number: Int) -> Text { names[number] }
 
+// The names go through the alphabet twice, so the second time around their initials get a 2.
+pub fn initial_of(number: Int) -> Text {
+  letter = names[number].first_bytes(1)
+  if number < 26 { letter } else { "{letter}2" }
+}
+
+expect Set.of(names + List.filled_by(full_stable, initial_of)).size == 2 * full_stable
+
 // A horse with no coat is waiting to be painted. After a game, `former` is the coat that it had.
 pub data Performer { key number: Int, stay: Stay, coat: Pattern?, former: Pattern? = none }
 

@@ -114,6 +114,8 @@ test "a whole stable, sent from the end of the show backward, is repainted in tw
     if i < 34 { send(tab, 34 - i, 36 - i - i % 2) } else { send(tab, 2 * i - 66, 2 * i - 65) }
   }
 
+  labels = tab.texts(css(".bar b"))
+  expect Set.of(labels).size == 40 and labels[24..28] == ["Y", "Z", "A2", "B2"]
   expect judge_finale(tab).size == 40 and tally(tab)[2] == "2"
 }
 

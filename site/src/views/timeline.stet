@@ -1,6 +1,6 @@
 // The pieces that are laid out along the show's minutes.
 import ../art/coats { Swatch }
-import ../lineup { Performer, in_ring }
+import ../lineup { Performer, in_ring, initial_of }
 import ../rules/parade { ring_capacity }
 import ../rules/stay { Stay, show_minutes }
 
@@ -64,7 +64,7 @@ pub view Trace(horse: Performer) {
 }
 
 fn label(horse: Performer) -> Text {
-  if horse.stay.minutes() >= 3 { horse.name() } else { horse.name().first_bytes(1) }
+  if horse.stay.minutes() >= 3 { horse.name() } else { initial_of(horse.number) }
 }
 
 fn describe(horse: Performer) -> Text {

@@ -80,9 +80,9 @@
 @media (width < 900px) {
   .board {
     --row-height: 36px;
-    grid-template-columns: 36px minmax(0, 1fr);
-    column-gap: 4px;
-    padding: 0 18px 14px 2px;
+    grid-template-columns: 3.4rem minmax(0, 1fr);
+    column-gap: 2px;
+    padding: 0 12px 14px 2px;
   }
 
   .legend p { visibility: hidden }

@@ -60,8 +60,10 @@ kbd {
 }
 
 @media (width < 900px) {
-  .pot { justify-content: center; padding: 0 }
-  .name, kbd { display: none }
+  .pot { flex-direction: column; justify-content: center; gap: 1px; padding: 0 }
+  .paint { width: 21px; height: 21px; border-width: 1px }
+  .name { font-size: 0.66rem; line-height: 1.1 }
+  kbd { display: none }
   .preview { border-radius: 4px }
   .preview b { font-size: 0.6rem }
 }

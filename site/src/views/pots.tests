@@ -82,3 +82,15 @@ test "a key that's held down paints only one horse" {
   tab.key_repeat("3")
   expect bars(tab) == ["Apple, 2 to 3, Stars", "Biscuit, 4 to 5, unpainted"]
 }
+
+test "on a phone every pot shows its name, within its own row and clear of the chart" {
+  tab = against_trotter(["Harlequin"])
+  tab.resize(360, 740)
+  track = tab.bounding_box(css(".track"))
+  for pattern in Pattern.all {
+    target = css(".pot .name", text: pattern.label)
+    (name, pot) = (tab.bounding_box(target), tab.bounding_box(pattern.label))
+    expect tab.is_visible(target) and 0.0 <= name.x and name.x + name.width <= track.x
+    expect pot.y <= name.y and name.y + name.height <= pot.y + pot.height
+  }
+}

@@ -82,7 +82,7 @@
     --row-height: 36px;
     grid-template-columns: 3.4rem minmax(0, 1fr);
     column-gap: 2px;
-    padding: 0 12px 14px 2px;
+    padding: 0 16px 14px 2px;
   }
 
   .legend p { visibility: hidden }

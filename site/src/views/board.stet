@@ -18,6 +18,7 @@ pub view Board() {
       </p>
       <p class="crowd-label">"In the ring"</p>
       for pattern in Pattern.all { <Pot pattern={pattern}/> }
+      if not show.game.is_over() and show.game.cast.ringmaster is none { <sketch.HandleLabels/> }
     </div>
     <div>
       <Axis/>

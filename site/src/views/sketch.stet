@@ -3,7 +3,7 @@ import widgets/range_slider { Range, Slider }
 import ../players/ringmasters { Ringmaster }
 import ../rules/stay { Minute, Stay, show_minutes }
 import ../show
-import ./timeline { minute_under }
+import ./timeline { Span, minute_under }
 
 // Letting go more than this many pixels above or below the chart sends nothing.
 const reach = 40.0
@@ -102,6 +102,11 @@ pub view Pad() {
   </svg>
 }
 
+// Stands beside Handles, whose thumbs have the same names for a screen reader.
+pub view HandleLabels() {
+  <div class="handle-labels" aria-hidden="true"><span>"Enters"</span><span>"Leaves"</span></div>
+}
+
 // Sketches with the keyboard, and makes fine changes on a small screen.
 pub view Handles() {
   <div
@@ -113,6 +118,9 @@ pub view Handles() {
       if @is_shown { submit() } else { @is_shown = true }
     }
   >
+    if stay_between(@marks.low, @marks.high) is some(stay) {
+      <Span stay={stay} class="between">""</Span>
+    }
     <Slider
       aria-label="The next stay"
       low_label="Enters"

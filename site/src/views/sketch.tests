@@ -189,3 +189,31 @@ test "End parade isn't offered until the page has painted the horse" {
   tab.click("End parade")
   expect tally(tab) == ["2 of 40", "2", "2"]
 }
+
+test "the slider's handles are labeled, and each can be dragged from right under its minute" {
+  tab = open_game("Play against Dot")
+  tab.resize(each(1280, 360), 900)
+  (enters, leaves) = each((0, 1), (12, 24), (35, 36))
+  tab.type("Enters", "0")
+  tab.type("Leaves", "{leaves}")
+  tab.type("Enters", "{enters}")
+  expect tab.texts(css(".handle-labels span")) == ["Enters", "Leaves"]
+  rails = tab.bounding_box(css(".handles"))
+  track = tab.bounding_box(css(".track"))
+  expect rails.x == track.x and rails.width == track.width
+
+  // A press that misses the middle of a handle would move it, or else would grab nothing.
+  minute = track.width / 36.0
+  labels = tab.bounding_boxes(css(".handle-labels span"))
+  for (label, from, to) in [(labels[1], leaves, 36), (labels[0], enters, 7)] {
+    before = prompt(tab)
+    y = label.y + label.height / 2.0 - rails.y
+    tab.point_at(css(".handles"), minute * F64(from), y)
+    tab.pointer_down()
+    expect prompt(tab) == before
+    tab.point_at(css(".handles"), minute * F64(to), y)
+    tab.pointer_up()
+  }
+
+  expect prompt(tab)[0] == "Apple would stay from 7 to 36"
+}

@@ -4,7 +4,7 @@ import ../rules/pattern { Pattern }
 pub type PatternSet { bits: u8 }
   claim @bits < 128
 
-pub spec fn PatternSet.has(self, pattern: Pattern) -> Bool { (@bits >> Int(pattern)) & 1 == 1 }
+pub fn PatternSet.has(self, pattern: Pattern) -> Bool { (@bits >> Int(pattern)) & 1 == 1 }
 
 pub fn PatternSet.new() -> PatternSet {
   claim every pattern: Pattern { not result.has(pattern) }
@@ -22,6 +22,12 @@ pub fn PatternSet.plus(self, other: PatternSet) -> PatternSet {
   claim every pattern: Pattern { result.has(pattern) == (@has(pattern) or other.has(pattern)) }
 
   PatternSet { bits: @bits | other.bits }
+}
+
+pub fn PatternSet.has_all(self, other: PatternSet) -> Bool {
+  claim result == every pattern: Pattern { @has(pattern) or not other.has(pattern) }
+
+  @bits & other.bits == other.bits
 }
 
 pub fn PatternSet.size(self) -> Int {

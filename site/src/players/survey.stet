@@ -55,6 +55,13 @@ pub fn Survey.after(self, horse: Horse) -> Survey {
   next
 }
 
+// The patterns that are in the ring during this minute.
+pub fn Survey.at(self, minute: Int) -> PatternSet {
+  require 0 <= minute < show_minutes
+
+  @in_ring[minute]
+}
+
 // The patterns that a horse with this stay would meet.
 pub fn Survey.met_by(self, stay: Stay) -> PatternSet {
   claim every pattern: Pattern {
@@ -70,6 +77,10 @@ pub fn Survey.met_by(self, stay: Stay) -> PatternSet {
 // Horses in the ring together all differ, so there are as many horses as patterns.
 pub fn Survey.is_full(self, minute: Int) -> Bool { @in_ring[minute].size() >= ring_capacity }
 
+spec fn Survey.is_blocked(self, stay: Stay) -> Bool {
+  any minute in stay.enters..stay.leaves { @is_full(minute) }
+}
+
 // Every stay that there's room for.
 pub fn Survey.open_stays(self) -> List<Stay> {
   claim every stay in result {
@@ -80,9 +91,22 @@ pub fn Survey.open_stays(self) -> List<Stay> {
     @is_full(minute) or result.has(Stay { enters: minute, leaves: minute + 1 })
   }
 
+  claim every stay: Stay { result.has(stay) or @is_blocked(stay) }
+
   var stays = List<Stay>()
   for enters in 0..show_minutes {
+    invariant every stay: Stay {
+      stay.enters >= enters or stays.has(stay) or @is_blocked(stay)
+    }
+
     for last in enters..show_minutes {
+      invariant every stay: Stay {
+        stay.enters > enters
+          or (stay.enters == enters and stay.leaves > last)
+          or stays.has(stay)
+          or @is_blocked(stay)
+      }
+
       if @is_full(last) { break }
       stays.push(Stay { enters, leaves: last + 1 })
     }
@@ -122,7 +146,7 @@ pub proof fn a_survey_counts_the_crowd(survey: Survey, parade: Parade) {
   }
 }
 
-proof fn as_many_patterns_as_horses(parade: Parade, count: Int, minute: Int) {
+pub proof fn as_many_patterns_as_horses(parade: Parade, count: Int, minute: Int) {
   require 0 <= count <= parade.horses.size
   claim Pattern.all.count(pattern => is_seen(parade.horses[..count], minute, pattern))
     == parade.horses[..count].count(horse => horse.stay.includes(minute))

@@ -65,7 +65,7 @@ proof fn a_stay_meets_what_it_sees(position: Position, stay: Stay) {
   }
 }
 
-fn Position.after(self, stay: Stay, pattern: Pattern) -> Position {
+pub fn Position.after(self, stay: Stay, pattern: Pattern) -> Position {
   proved require may_paint(@horses, stay, pattern)
   claim result.horses == @horses + [Horse { stay, pattern }]
 

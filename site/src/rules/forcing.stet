@@ -96,3 +96,35 @@ pub proof fn the_last_horse(horses: [Horse], stay: Stay, target: Int) {
     a_horse_adds_its_pattern(horses, Horse { stay, pattern })
   }
 }
+
+pub proof fn fewer_horses_never_help(horses: [Horse], target: Int, fewer: Int, more: Int) {
+  require 0 <= fewer <= more
+  claim can_force(horses, target, more) or not can_force(horses, target, fewer)
+  decreases (fewer, 0)
+
+  if fewer == 0 { return }
+  prove every stay: Stay {
+    is_forcing(horses, stay, target, more - 1) or not is_forcing(horses, stay, target, fewer - 1)
+  } by {
+    more_horses_never_hurt(horses, stay, target, fewer - 1, more - 1)
+  }
+}
+
+pub proof fn more_horses_never_hurt(
+  horses: [Horse],
+  stay: Stay,
+  target: Int,
+  fewer: Int,
+  more: Int,
+) {
+  require 0 <= fewer <= more
+  claim is_forcing(horses, stay, target, more) or not is_forcing(horses, stay, target, fewer)
+  decreases (fewer, 1)
+
+  prove every pattern: Pattern {
+    can_force(horses + [Horse { stay, pattern }], target, more)
+      or not can_force(horses + [Horse { stay, pattern }], target, fewer)
+  } by {
+    fewer_horses_never_help(horses + [Horse { stay, pattern }], target, fewer, more)
+  }
+}

@@ -1,11 +1,14 @@
 // One game: who plays each role, whose turn it is, and how it ends.
 import random { Rng }
+import ./players/flawless { best_pattern, best_stay }
 import ./players/grand_proof {
   is_on_script, stays_on_script, the_script_forces_seven, the_script_has_room,
 }
 import ./players/grand_script { script }
 import ./players/painters { Painter, thrifty_choices }
 import ./players/ringmasters { Ringmaster }
+import ./players/solver { Position }
+import ./puzzles/puzzle { Hint, Puzzle }
 import ./rules/parade { Horse, Parade }
 import ./rules/pattern { Pattern }
 import ./rules/stay { Stay, show_minutes }
@@ -13,24 +16,45 @@ import ./rules/stay { Stay, show_minutes }
 // A person who plays the ringmaster has a few more horses than a perfect schedule needs.
 pub const full_stable = 40
 
-// The page's players. A role that's none is played by a person.
-pub data Cast { ringmaster: Ringmaster? = none, painter: Painter? = none }
+// The page's players. A role that's none is played by a person, except that a puzzle has an
+// opponent of its own.
+pub data Cast { ringmaster: Ringmaster? = none, painter: Painter? = none, puzzle: Puzzle? = none }
+  where puzzle is none or (ringmaster is none and painter is none)
 
-pub fn Cast.horses(self) -> Int { @ringmaster?.horses else full_stable }
+pub fn Cast.horses(self) -> Int { @puzzle?.horses() else @ringmaster?.horses else full_stable }
 
-pub type Ending = all_patterns | stable_empty | ring_full | closed
+pub fn Cast.person_sends(self) -> Bool { @ringmaster is none and @puzzle?.role() != some(:painter) }
+
+pub fn Cast.person_paints(self) -> Bool {
+  @painter is none and @puzzle?.role() != some(:ringmaster)
+}
+
+pub type Ending = all_patterns | target_reached | stable_empty | ring_full | closed
 pub type Turn = ringmaster | painter | over(Ending)
 
-pub type Game { pub readonly cast: Cast, pub readonly parade: Parade, is_closed: Bool }
+pub type Game {
+  pub readonly cast: Cast,
+  pub readonly parade: Parade,
+  is_closed: Bool,
+  // Whether a puzzle's player has asked for a suggestion.
+  pub readonly is_helped: Bool,
+}
   // No more horses are sent than the stable holds.
   claim @parade.horses.size + Int(@parade.waiting is not none) <= @cast.horses()
   // Only a person ends a parade early, and The Great Trotter's parade is always his plan's.
-  claim not @is_closed or @cast.ringmaster is none
+  claim not @is_closed or @cast.person_sends()
   claim if @cast.ringmaster == some(:grand) {
     is_on_script(@parade.horses)
       and (@parade.waiting is none
         or @parade.waiting == script(@parade.horses).get(@parade.horses.size))
   }
+  // A puzzle keeps its given horses, and no horse is sent once its target has been reached.
+  claim if @cast.puzzle is some(puzzle) {
+    carries_on(puzzle.given, @parade)
+      and (@parade.waiting is none or @parade.patterns_used() < puzzle.target)
+  }
+  // A suggestion is never forgotten.
+  claim every method { @is_helped or not old @is_helped }
   // No move takes back a horse, or changes it or the players, and none is made once the game is
   // over.
   claim every method {
@@ -42,22 +66,26 @@ pub type Game { pub readonly cast: Cast, pub readonly parade: Parade, is_closed:
 // Whether `later` still has all of `earlier`'s horses, each with its stay and its pattern. One that
 // was waiting has the same stay, whether or not it has been painted since.
 pub spec fn keeps_horses(earlier: Game, later: Game) -> Bool {
-  painted = earlier.parade.horses.size
-  next = if later.parade.horses.get(painted) is some(horse) {
-    some(horse.stay)
-  } else {
-    later.parade.waiting
-  }
+  carries_on(earlier.parade, later.parade)
+}
 
-  painted <= later.parade.horses.size
-    and (earlier.parade.waiting is none or earlier.parade.waiting == next)
-    and every i, horse in earlier.parade.horses { later.parade.horses[i] == horse }
+spec fn carries_on(earlier: Parade, later: Parade) -> Bool {
+  painted = earlier.horses.size
+  next = if later.horses.get(painted) is some(horse) { some(horse.stay) } else { later.waiting }
+
+  painted <= later.horses.size
+    and (earlier.waiting is none or earlier.waiting == next)
+    and every i, horse in earlier.horses { later.horses[i] == horse }
 }
 
 pub fn Game.new(cast: Cast) -> Game {
-  claim result.cast == cast and result.parade.horses.is_empty() and result.turn() == :ringmaster
+  claim result.cast == cast and not result.is_helped
+  claim match cast.puzzle {
+    some(puzzle) => result.parade == puzzle.given and result.turn() != :over(:closed)
+    none => result.parade.horses.is_empty() and result.turn() == :ringmaster
+  }
 
-  Game { cast, parade: Parade(), is_closed: false }
+  Game { cast, parade: cast.puzzle?.given else Parade(), is_closed: false, is_helped: false }
 }
 
 pub fn Game.turn(self) -> Turn {
@@ -66,12 +94,14 @@ pub fn Game.turn(self) -> Turn {
 
   // It goes on until there's a reason to end, and the reason that it gives is true.
   spec wears_all = every pattern: Pattern { @parade.is_worn(pattern) }
+  spec is_reached = @cast.puzzle is some(puzzle) and @parade.patterns_used() >= puzzle.target
   spec is_last = @parade.horses.size == @cast.horses()
   spec is_full = every minute in 0..show_minutes { @parade.crowd(minute) == 3 }
   claim match result {
     :painter => true
-    :ringmaster => not (wears_all or is_last or is_full or @is_closed)
+    :ringmaster => not (wears_all or is_reached or is_last or is_full or @is_closed)
     :over(:all_patterns) => wears_all
+    :over(:target_reached) => is_reached
     :over(:stable_empty) => is_last
     :over(:ring_full) => is_full
     :over(:closed) => @is_closed
@@ -79,9 +109,14 @@ pub fn Game.turn(self) -> Turn {
 
   if @parade.waiting is not none { return :painter }
   if @parade.patterns_used() == Pattern.all.size { return :over(:all_patterns) }
+  if @has_reached_target() { return :over(:target_reached) }
   if @parade.horses.size >= @cast.horses() { return :over(:stable_empty) }
   if not has_room(@parade) { return :over(:ring_full) }
   if @is_closed { :over(:closed) } else { :ringmaster }
+}
+
+fn Game.has_reached_target(self) -> Bool {
+  @cast.puzzle is some(puzzle) and @parade.patterns_used() >= puzzle.target
 }
 
 fn has_room(parade: Parade) -> Bool {
@@ -94,14 +129,14 @@ fn has_room(parade: Parade) -> Bool {
 
 pub fn Game.is_over(self) -> Bool { @turn() is :over(_) }
 
-pub fn Game.person_may_send(self) -> Bool { @turn() == :ringmaster and @cast.ringmaster is none }
+pub fn Game.person_may_send(self) -> Bool { @turn() == :ringmaster and @cast.person_sends() }
 
-pub fn Game.person_may_paint(self) -> Bool { @turn() == :painter and @cast.painter is none }
+pub fn Game.person_may_paint(self) -> Bool { @turn() == :painter and @cast.person_paints() }
 
 pub fn Game.page_may_move(self) -> Bool {
   claim result == match @turn() {
-    :ringmaster => @cast.ringmaster is not none
-    :painter => @cast.painter is not none
+    :ringmaster => not @cast.person_sends()
+    :painter => not @cast.person_paints()
     :over(_) => false
   }
 
@@ -110,8 +145,19 @@ pub fn Game.page_may_move(self) -> Bool {
 
 // Whether a person has played a part in this game, and it isn't finished.
 pub fn Game.has_work_to_lose(self) -> Bool {
+  if @cast.puzzle is some(puzzle) { return @parade != puzzle.given and not @is_over() }
   is_watched = @cast.ringmaster is not none and @cast.painter is not none
   not (is_watched or @is_over() or @parade.horses.is_empty())
+}
+
+pub fn Game.is_solved(self) -> Bool {
+  claim result
+    == (@is_over() and @cast.puzzle is some(puzzle) and match puzzle.role() {
+      :ringmaster => @parade.patterns_used() >= puzzle.target
+      :painter => @parade.patterns_used() < puzzle.target
+    })
+
+  @is_over() and @cast.puzzle is not none and @has_reached_target() == @cast.person_sends()
 }
 
 // Whether all that happened between two games is that a horse was sent.
@@ -120,6 +166,7 @@ spec fn was_sent(earlier: Game, later: Game, stay: Stay) -> Bool {
     and later.parade.waiting == some(stay)
     and later.parade.horses == earlier.parade.horses
     and later.is_closed == earlier.is_closed
+    and later.is_helped == earlier.is_helped
 }
 
 // Whether all that happened between two games is that the waiting horse was given this pattern.
@@ -128,11 +175,12 @@ spec fn was_painted(earlier: Game, later: Game, pattern: Pattern) -> Bool {
     and later.parade.waiting is none
     and later.parade.horses == earlier.parade.horses + [Horse { stay, pattern }]
     and later.is_closed == earlier.is_closed
+    and later.is_helped == earlier.is_helped
 }
 
 pub fn Game.send(edit self, stay: Stay) -> Bool {
   spec fits = every minute in stay.enters..stay.leaves { old @parade.crowd(minute) < 3 }
-  claim result == (old @turn() == :ringmaster and @cast.ringmaster is none and fits)
+  claim result == (old @turn() == :ringmaster and @cast.person_sends() and fits)
   claim if result { was_sent(old self, self, stay) } else { identical(self, old self) }
 
   @person_may_send() and @parade.send(stay)
@@ -140,7 +188,7 @@ pub fn Game.send(edit self, stay: Stay) -> Bool {
 
 pub fn Game.paint(edit self, pattern: Pattern) -> Bool {
   spec fits = old @parade.waiting is some(stay) and not old @parade.clashes(stay, pattern)
-  claim result == (@cast.painter is none and fits)
+  claim result == (@cast.person_paints() and fits)
   claim if result { was_painted(old self, self, pattern) } else { identical(self, old self) }
 
   proof painting_keeps_to_the_script(self)
@@ -152,11 +200,31 @@ pub fn Game.may_close(self) -> Bool { @person_may_send() and not @parade.horses.
 
 pub fn Game.close(edit self) {
   spec is_allowed =
-    old @turn() == :ringmaster and old @cast.ringmaster is none and old @parade.horses.size > 0
+    old @turn() == :ringmaster and old @cast.person_sends() and old @parade.horses.size > 0
   claim if is_allowed { @turn() == :over(:closed) } else { identical(self, old self) }
   claim identical(@parade, old @parade)
 
   if @may_close() { @is_closed = true }
+}
+
+// On a puzzle player's turn, notes that they've asked for help, and returns a move that still wins.
+pub fn Game.suggest(edit self) -> Hint? {
+  spec is_allowed = old @cast.puzzle is not none and old (@person_may_send() or @person_may_paint())
+  claim identical(self, Game { ..old self, is_helped: old @is_helped or is_allowed })
+  claim is_allowed or result is none
+  claim if is_allowed and @cast.puzzle is some(puzzle) {
+    match result {
+      some(hint) => puzzle.keeps_the_win(@parade.horses, @parade.waiting, hint)
+      none => every hint: Hint {
+        not puzzle.keeps_the_win(@parade.horses, @parade.waiting, hint)
+      }
+    }
+  }
+
+  puzzle = try @cast.puzzle
+  if not (@person_may_send() or @person_may_paint()) { return none }
+  @is_helped = true
+  puzzle.winning_move(Position(@parade, @parade.horses.size), @parade.waiting)
 }
 
 // Makes the page's move, if it's the page's turn.
@@ -169,7 +237,7 @@ pub fn Game.play_page(edit self, edit rng: Rng) {
   claim if old @page_may_move() and old @parade.waiting is some(sent) {
     @parade.horses.last() is some(horse)
       and was_painted(old self, self, horse.pattern)
-      and thrifty_choices(old @parade, sent).has(horse.pattern)
+      and (@cast.puzzle is not none or thrifty_choices(old @parade, sent).has(horse.pattern))
   }
 
   claim never panics except ["deep recursion"]
@@ -177,11 +245,26 @@ pub fn Game.play_page(edit self, edit rng: Rng) {
 
   proof trotter_always_has_a_horse(self)
   proof painting_keeps_to_the_script(self)
-  if @turn() == :ringmaster and @cast.ringmaster is some(ringmaster) {
+  if @cast.puzzle is some(puzzle) {
+    if @page_may_move() { answer(edit @parade, puzzle) }
+  } else if @turn() == :ringmaster and @cast.ringmaster is some(ringmaster) {
     stay = ringmaster.choose(@parade, edit rng) else panic("the ringmaster has no horse to send")
     if not @parade.send(stay) { panic("the ringmaster chose a stay that isn't allowed") }
   } else if @cast.painter is some(painter) and painter.choose(@parade, edit rng) is some(pattern) {
     if not @parade.paint(pattern) { panic("the painter chose a pattern that isn't allowed") }
+  }
+}
+
+// The move of a puzzle's opponent.
+fn answer(edit parade: Parade, puzzle: Puzzle) {
+  position = Position(parade, parade.horses.size)
+  left = puzzle.horses() - parade.horses.size
+  if parade.waiting is some(stay) {
+    pattern = best_pattern(position, stay, puzzle.target, left) else panic("no pattern fits")
+    if not parade.paint(pattern) { panic("the opponent chose a pattern that isn't allowed") }
+  } else {
+    stay = best_stay(position, puzzle.target, left) else panic("there's no room for a horse")
+    if not parade.send(stay) { panic("the opponent chose a stay that isn't allowed") }
   }
 }
 

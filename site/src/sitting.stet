@@ -1,6 +1,7 @@
 // The game that a page holds, and the only ways in which it can be changed or replaced.
 import random { Rng }
 import ./game { Cast, Game, keeps_horses }
+import ./puzzles/puzzle { Hint }
 import ./rules/pattern { Pattern }
 import ./rules/stay { Stay }
 
@@ -46,5 +47,7 @@ pub fn Sitting.send(edit self, stay: Stay) -> Bool { @game.send(stay) }
 pub fn Sitting.paint(edit self, pattern: Pattern) -> Bool { @game.paint(pattern) }
 
 pub fn Sitting.close(edit self) { @game.close() }
+
+pub fn Sitting.suggest(edit self) -> Hint? { @game.suggest() }
 
 pub fn Sitting.play_page(edit self, edit rng: Rng) { @game.play_page(edit rng) }

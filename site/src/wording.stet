@@ -47,6 +47,7 @@ pub fn clash(parade: Parade, pattern: Pattern) -> Text? {
 
 table reason(ending: Ending) -> Str {
   :all_patterns => "The paintbox is empty!"
+  :target_reached => "That pattern settles it."
   :stable_empty => "That was the last horse."
   :ring_full    => "The ring is full."
   :closed       => "The parade is over."

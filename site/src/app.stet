@@ -19,7 +19,12 @@ claim never uses Sitting.new except [show.sitting]
 claim before Sitting.leave(sitting) {
   game = sitting.game
   is_watched = game.cast.ringmaster is not none and game.cast.painter is not none
-  is_watched or game.is_over() or game.parade.horses.is_empty() or dialog.confirm returned true
+  is_untouched = match game.cast.puzzle {
+    some(puzzle) => game.parade == puzzle.given
+    none => game.parade.horses.is_empty()
+  }
+
+  is_watched or game.is_over() or is_untouched or dialog.confirm returned true
 }
 
 // A ribbon is shelved only for a finished game that won it, and against that game's opponent.
@@ -45,7 +50,7 @@ view Page() {
 
   // On a phone, the opponent that was chosen may be a long way down the page.
   task return_to_top {
-    restart on show.is_open
+    restart on show.is_open, programme.shows_puzzles
 
     Window.scroll_into_view("masthead")
   }

@@ -40,7 +40,14 @@ table painter_line(painter: Painter, mood: Mood) -> Str {
   :careful   | :beaten      => "I take off my beret to you."
 }
 
+// A puzzle's opponent gives nothing away until the end.
+fn automaton_line(game: Game) -> Text {
+  if not game.is_over() { return "Tick, tock. I make no mistakes." }
+  if game.is_solved() { "Whirr. Nor, it seems, do you." } else { "Click. Wind me up again?" }
+}
+
 pub fn from_ringmaster(game: Game) -> Text? {
+  if game.cast.puzzle?.role() == :painter { return automaton_line(game) }
   ringmaster = try game.cast.ringmaster
   parade = game.parade
   mood: Mood = if game.is_over() {
@@ -57,6 +64,7 @@ pub fn from_ringmaster(game: Game) -> Text? {
 }
 
 pub fn from_painter(game: Game) -> Text? {
+  if game.cast.puzzle?.role() == :ringmaster { return automaton_line(game) }
   painter = try game.cast.painter
   parade = game.parade
   mood: Mood = if game.is_over() {

@@ -29,6 +29,17 @@ pub fn Cast.person_paints(self) -> Bool {
   @painter is none and @puzzle?.role() != some(:ringmaster)
 }
 
+const puzzle_opponent = "The Automaton"
+
+// The name of the page's player in this role, if it has one.
+pub fn Cast.ringmaster_label(self) -> Str? {
+  if @person_sends() { none } else { @ringmaster?.label else puzzle_opponent }
+}
+
+pub fn Cast.painter_label(self) -> Str? {
+  if @person_paints() { none } else { @painter?.label else puzzle_opponent }
+}
+
 pub type Ending = all_patterns | target_reached | stable_empty | ring_full | closed
 pub type Turn = ringmaster | painter | over(Ending)
 

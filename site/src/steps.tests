@@ -31,3 +31,17 @@ pub fn send(tab: BrowserTab, enters: Int, leaves: Int) {
   tab.click("Send in")
   wait(700ms)
 }
+
+pub const to_puzzles = "Learn the tricks in twelve puzzles"
+
+pub fn open_puzzle(title: Str) -> BrowserTab {
+  tab = open_game(to_puzzles)
+  tab.click(title)
+  tab
+}
+
+// Paints the waiting horse, and waits for the page to send the next.
+pub fn paint(tab: BrowserTab, pattern: Str) {
+  tab.click(pattern)
+  wait(800ms)
+}

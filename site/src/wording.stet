@@ -47,20 +47,27 @@ pub fn clash(parade: Parade, pattern: Pattern) -> Text? {
 
 table reason(ending: Ending) -> Str {
   :all_patterns => "The paintbox is empty!"
-  :target_reached => "That pattern settles it."
   :stable_empty => "That was the last horse."
   :ring_full    => "The ring is full."
-  :closed       => "The parade is over."
+  :closed or :target_reached => "The parade is over."
 }
 
 pub fn outcome(game: Game, ending: Ending) -> Text {
-  who = match (game.cast.ringmaster, game.cast.painter) {
-    (none, some(_)) => "You forced"
-    (some(_), none) => "You used"
-    (_, painter) => "{painter?.label else "The painter"} used"
+  who = match (game.cast.person_sends(), game.cast.person_paints()) {
+    (true, false) => "You forced"
+    (false, true) => "You used"
+    else => "{game.cast.painter_label() else "The painter"} used"
   }
 
-  "{reason(ending)} {who} {game.parade.patterns_used().with_noun("pattern", "patterns")}."
+  news = if game.is_solved() {
+    "Puzzle solved!"
+  } else if game.cast.puzzle is not none {
+    "Puzzle failed."
+  } else {
+    reason(ending)
+  }
+
+  "{news} {who} {game.parade.patterns_used().with_noun("pattern", "patterns")}."
 }
 
 // Says how many patterns were really needed, and names the horses that show it.

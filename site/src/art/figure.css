@@ -21,6 +21,7 @@
 .look-whimsical { --coat: #f2b63f; --hat: #2fa08f; --skin: #a86c45; --locks: #2b2233 }
 .look-hasty { --coat: #f490b0; --hat: #3f72df; --skin: #f8d2b0; --locks: #e2762f }
 .look-careful { --coat: #b07a48; --hat: #6a5a80; --skin: #e8b88f; --locks: #f1ece4 }
+.look-tin_master, .look-tin_painter { --coat: #c9962f; --hat: #5d6b80; --skin: #c3ccd9; --locks: #7d889b }
 
 .coat { fill: var(--coat) }
 .hat { fill: var(--hat) }

@@ -10,6 +10,8 @@ pub table Look | is_painter: Bool | feature: Feature {
   carefree     | false            | :plain
   sly          | false            | :long_hair
   grand        | false            | :moustache
+  tin_master   | false            | :moustache
+  tin_painter  | true             | :moustache
   painter      | true             | :plain
   whimsical    | true             | :plain
   hasty        | true             | :long_hair

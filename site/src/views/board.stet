@@ -18,14 +18,14 @@ pub view Board() {
       </p>
       <p class="crowd-label">"In the ring"</p>
       for pattern in Pattern.all { <Pot pattern={pattern}/> }
-      if not show.game.is_over() and show.game.cast.ringmaster is none { <sketch.HandleLabels/> }
+      if not show.game.is_over() and show.game.cast.person_sends() { <sketch.HandleLabels/> }
     </div>
     <div>
       <Axis/>
       <Track/>
       if show.game.is_over() {
         <Scrubber/>
-      } else if show.game.cast.ringmaster is none {
+      } else if show.game.cast.person_sends() {
         <sketch.Handles/>
       }
     </div>
@@ -45,7 +45,7 @@ view Track() {
       <Review/>
     } else if show.game.person_may_paint() {
       <Offers/>
-    } else if show.game.cast.ringmaster is none {
+    } else if show.game.cast.person_sends() {
       if sketch.stay is some(stay) { <Sketch stay={stay}/> }
       <sketch.Pad/>
     }

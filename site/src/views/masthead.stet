@@ -4,6 +4,7 @@ import router
 import widgets/dialog
 import ../show
 import ./help { Help }
+import ./programme
 
 const leaving_question = "Leave this parade?"
 
@@ -18,9 +19,10 @@ action go_to_programme() {
   skip if running
 
   if show.game.has_work_to_lose() {
+    reward = if show.game.cast.puzzle is none { "ribbon" } else { "star" }
     is_sure = await dialog.confirm(
       leaving_question,
-      detail: "It isn't finished, so it won't be kept or win a ribbon.",
+      detail: "It isn't finished, so it won't be kept or win a {reward}.",
       accept: "Leave",
       decline: "Keep playing",
     )
@@ -35,8 +37,16 @@ pub view Masthead() {
 
   <header id="masthead" class="masthead">
     <h1>"Dapples " <i>"for the"</i> " Parade"</h1>
-    if show.is_open {
-      <button aria-label="New game" on.click={go_to_programme()}>
+    if show.is_open and show.game.cast.puzzle is not none {
+      <button aria-label="Puzzles" on.click={go_to_programme()}>
+        <Icon name={icons.puzzle}/>
+        <span class="wide-only">"Puzzles"</span>
+      </button>
+    } else if show.is_open or programme.shows_puzzles {
+      <button
+        aria-label="New game"
+        on.click={if show.is_open { go_to_programme() } else { programme.turn_to_opponents() }}
+      >
         <Icon name={icons.house}/>
         <span class="wide-only">"New game"</span>
       </button>

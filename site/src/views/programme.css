@@ -17,8 +17,13 @@
   padding: 22px 28px 24px;
 }
 
-.pitch, footer {
+.pitch, .to-puzzles, footer {
   grid-column: 1 / -1;
+}
+
+.to-puzzles {
+  justify-self: center;
+  margin-top: -6px;
 }
 
 .pitch {
@@ -73,6 +78,11 @@ section > p {
 .opponent:hover {
   border-color: var(--red);
   translate: 0 -1px;
+}
+
+.puzzle {
+  min-height: 72px;
+  padding-left: 16px;
 }
 
 .billing {

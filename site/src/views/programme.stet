@@ -1,4 +1,4 @@
-// The first screen, where a person chooses a role and an opponent.
+// The first screen, where a person chooses a role and an opponent, or a puzzle.
 import ../art/figure { Figure, Look, Portrait, painter_look, ringmaster_look }
 import ../art/rosette { Rosette }
 import ../backstage
@@ -6,6 +6,8 @@ import ../game { Cast }
 import ../lineup { Performer }
 import ../players/painters { Painter }
 import ../players/ringmasters { Ringmaster }
+import ../puzzles/book { puzzles }
+import ../puzzles/puzzle { Puzzle, Role }
 import ../rules/stay { Stay }
 import ../show
 import ./ring { Ring }
@@ -18,7 +20,44 @@ const poster_horses: List<Performer> = [
   Performer { number: 2, stay: first_minute, coat: :leopard },
 ]
 
+// The list of puzzles takes the opponents' place, and is still there when a puzzle is left.
+pub var shows_puzzles = false
+
+pub fn turn_to_opponents() { @shows_puzzles = false }
+
 pub view Programme() {
+  if @shows_puzzles { <Puzzles/> } else { <Opponents/> }
+}
+
+view Puzzles() {
+  <div class="paper programme">
+    <p class="pitch">
+      "Each puzzle teaches one trick, in three horses or fewer. "
+      <em>"Your opponent never makes a mistake."</em>
+    </p>
+    for role in Role.all {
+      <section>
+        <h2>"Puzzles for the {role.name}"</h2>
+        for puzzle in puzzles.filter(puzzle => puzzle.role() == role) { <PuzzleButton puzzle={puzzle}/> }
+      </section>
+    }
+  </div>
+}
+
+view PuzzleButton(puzzle: Puzzle) {
+  terms = "{puzzle.goal()} with {puzzle.left.with_noun("horse", "horses")}"
+
+  <button
+    class="plain opponent puzzle"
+    aria-label={puzzle.title}
+    aria-description={terms}
+    on.click={show.start(Cast { puzzle })}
+  >
+    <span class="billing"><b>{puzzle.title}</b><small>{terms}</small></span>
+  </button>
+}
+
+view Opponents() {
   <div class="scene poster">
     <Ring lineup={poster_horses} minute={0}/>
     <div class="hosts"><Figure look={:grand}/><Figure look={:hasty}/></div>
@@ -28,6 +67,7 @@ pub view Programme() {
       "Horses that meet in the ring must wear different coats, and only three fit at once. "
       <em>"So how could anyone be forced to use seven patterns?"</em>
     </p>
+    <button class="primary to-puzzles" on.click={@shows_puzzles = true}>"Learn the tricks in twelve puzzles"</button>
     <section>
       <h2>"Be the ringmaster"</h2>
       <p>"Choose when each horse enters and leaves, and force out every pattern."</p>

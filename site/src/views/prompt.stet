@@ -1,4 +1,7 @@
 // The strip above the chart, which says whose turn it is and what they can do.
+import ../game { Cast }
+import ../puzzles/book { next_puzzle }
+import ../puzzles/puzzle { Puzzle }
 import ../rules/hindsight { repaint }
 import ../rules/pattern { variety }
 import ../show
@@ -17,12 +20,25 @@ pub view Prompt() {
         }
       }
     </div>
-    if show.game.is_over() {
+    if show.game.is_over() and show.game.cast.puzzle is some(puzzle) {
+      <PuzzleButtons puzzle={puzzle}/>
+    } else if show.game.is_over() {
       <button class="primary" on.click={show.start(show.game.cast)}>"Play again"</button>
-    } else if show.game.cast.ringmaster is none {
+    } else if show.game.cast.person_sends() {
       <RingmasterButtons/>
     }
     <Tally/>
+  </div>
+}
+
+view PuzzleButtons(puzzle: Puzzle) {
+  is_solved = show.game.is_solved()
+
+  <div class="buttons">
+    <button class.primary={not is_solved} on.click={show.start(Cast { puzzle })}>"Try again"</button>
+    if next_puzzle(puzzle) is some(next) {
+      <button class.primary={is_solved} on.click={show.start(Cast { puzzle: next })}>"Next puzzle"</button>
+    }
   </div>
 }
 
@@ -33,8 +49,8 @@ view Waiting(who: Str, doing: Str) {
 view RingmasterTurn() {
   parade = show.game.parade
 
-  if show.game.cast.ringmaster is some(ringmaster) {
-    <Waiting who={ringmaster.label} doing="choosing the next stay"/>
+  if show.game.cast.ringmaster_label() is some(name) {
+    <Waiting who={name} doing="choosing the next stay"/>
   } else if sketch.stay is some(stay) {
     <h2>"{wording.next_name(parade)} would stay from {stay.enters} to {stay.leaves}"</h2>
     if wording.overcrowding(parade, stay) is some(why) {
@@ -66,8 +82,8 @@ view PainterTurn() {
   parade = show.game.parade
   stay = parade.waiting else return
 
-  if show.game.cast.painter is some(painter) {
-    <Waiting who={painter.label} doing="painting {wording.next_name(parade)}"/>
+  if show.game.cast.painter_label() is some(name) {
+    <Waiting who={name} doing="painting {wording.next_name(parade)}"/>
   } else {
     <h2>"Paint {wording.next_name(parade)}, who stays from {stay.enters} to {stay.leaves}"</h2>
   }

@@ -9,6 +9,7 @@
   --paper: #fff8e9;
   --rule: #e6d5b4;
   --red: #b8283a;
+  --green: #0d6b4f;
   --gold: #f3c14f;
   --radius: 10px;
   --font-heading: "Iowan Old Style", "Palatino Linotype", Palatino, Georgia, "DejaVu Serif", serif;

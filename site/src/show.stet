@@ -3,6 +3,7 @@
 import random
 import ./game { Cast }
 import ./lineup
+import ./puzzles/puzzle { Hint }
 import ./rules/pattern { Pattern }
 import ./rules/stay { Stay }
 import ./sitting { Sitting }
@@ -11,6 +12,10 @@ var sitting = Sitting()
 
 // The pattern that the painter last tried to give the waiting horse, if that wasn't allowed.
 pub var refused: Pattern? = none
+
+// What Suggest has said about the move that a puzzle's player is now choosing.
+pub type Advice = unasked | wins(Hint) | hopeless
+pub var advice = Advice.unasked
 
 pub live game = @sitting.game
 pub live is_open = @sitting.is_open
@@ -21,18 +26,31 @@ pub live performers = lineup.as_painted(@game.parade)
 pub fn start(cast: Cast) {
   @sitting.start(cast)
   @refused = none
+  @advice = :unasked
 }
 
 pub fn leave() { @sitting.leave() }
 
 // Returns false if the horse can't be sent.
-pub fn send(stay: Stay) -> Bool { @sitting.send(stay) }
+pub fn send(stay: Stay) -> Bool {
+  is_sent = @sitting.send(stay)
+  if is_sent { @advice = :unasked }
+  is_sent
+}
 
 pub fn close() { @sitting.close() }
 
 pub fn paint(pattern: Pattern) {
   if not @is_open or not @game.person_may_paint() { return }
   @refused = if @sitting.paint(pattern) { none } else { pattern }
+  if @refused is none { @advice = :unasked }
+}
+
+// Answers Suggest in a puzzle.
+pub fn advise() {
+  if not (@game.person_may_send() or @game.person_may_paint()) { return }
+  @advice = if @sitting.suggest() is some(hint) { :wins(hint) } else { :hopeless }
+  @refused = none
 }
 
 pub fn play_page() {

@@ -59,6 +59,9 @@ kbd {
   font-size: 0.75rem;
 }
 
+.pot.advised { box-shadow: inset 0 0 0 2px var(--green) }
+.advised .preview { box-shadow: 0 0 0 1.5px var(--paper), 0 0 0 4px var(--green) }
+
 @media (width < 900px) {
   .pot { flex-direction: column; justify-content: center; gap: 1px; padding: 0 }
   .paint { width: 21px; height: 21px; border-width: 1px }

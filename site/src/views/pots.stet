@@ -9,6 +9,8 @@ fn is_blocked(pattern: Pattern) -> Bool {
   show.game.parade.waiting is some(stay) and show.game.parade.clashes(stay, pattern)
 }
 
+fn is_advised(pattern: Pattern) -> Bool { show.advice == :wins(:paint(pattern)) }
+
 // A pot is never disabled outright, since it would lose the keyboard's focus between turns.
 pub view Pot(pattern: Pattern) {
   live is_offered = show.game.person_may_paint() and not is_blocked(pattern)
@@ -17,6 +19,7 @@ pub view Pot(pattern: Pattern) {
     class="plain pot"
     class.sealed={finale.performers.all(horse => horse.coat != some(pattern))}
     class.offered={@is_offered}
+    class.advised={is_advised(pattern)}
     aria-label={pattern.label}
     aria-description={
       if is_blocked(pattern) { "Worn by a horse that this one meets" } else { none }
@@ -37,6 +40,7 @@ pub view Offers() {
     <div
       class="offer row-{pattern.name}"
       class.blocked={is_blocked(pattern)}
+      class.advised={is_advised(pattern)}
       role="presentation"
       on.click={show.paint(pattern)}
     >

@@ -34,6 +34,11 @@ p.trouble {
   font-weight: 600;
 }
 
+p.advice {
+  color: var(--green);
+  font-weight: 600;
+}
+
 .tally {
   display: flex;
   gap: 20px;

@@ -26,6 +26,10 @@ pub view Prompt() {
       <button class="primary" on.click={show.start(show.game.cast)}>"Play again"</button>
     } else if show.game.cast.person_sends() {
       <RingmasterButtons/>
+    } else if show.game.cast.puzzle is not none {
+      <div class="buttons">
+        <button class.idle={not show.game.person_may_paint()} on.click={show.advise()}>"Suggest"</button>
+      </div>
     }
     <Tally/>
   </div>
@@ -55,12 +59,18 @@ view RingmasterTurn() {
     <h2>"{wording.next_name(parade)} would stay from {stay.enters} to {stay.leaves}"</h2>
     if wording.overcrowding(parade, stay) is some(why) {
       <p class="trouble">{why}</p>
+    } else if show.advice == :wins(:send(stay)) {
+      <p class="advice">"This stay still wins. {wording.company(parade, stay)}"</p>
     } else {
       <p>{wording.company(parade, stay)}</p>
     }
   } else {
     <h2>"Drag across the chart to send in {wording.next_name(parade)}"</h2>
-    <p>"A horse that meets every pattern so far forces a new one."</p>
+    if show.advice == :hopeless {
+      <Hopeless/>
+    } else {
+      <p>"A horse that meets every pattern so far forces a new one."</p>
+    }
   }
 }
 
@@ -89,10 +99,16 @@ view PainterTurn() {
   }
   if show.refused is some(pattern) and wording.clash(parade, pattern) is some(why) {
     <p class="trouble">{why}</p>
+  } else if show.advice is :wins(:paint(pattern)) {
+    <p class="advice">"{pattern.label} still wins."</p>
+  } else if show.advice == :hopeless {
+    <Hopeless/>
   } else {
     <p>{wording.company(parade, stay)}</p>
   }
 }
+
+view Hopeless() { <p class="trouble">"No move wins now."</p> }
 
 view Tally() {
   <dl class="tally">

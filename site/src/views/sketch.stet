@@ -42,6 +42,12 @@ pub fn submit() {
 
 pub fn suggest() {
   if not show.game.person_may_send() { return }
+  if show.game.cast.puzzle is not none {
+    show.advise()
+    draw(if show.advice is :wins(:send(stay)) { stay } else { none })
+    return
+  }
+
   var rng = show.fresh_rng()
   draw(Ringmaster.sly.choose(show.game.parade, edit rng))
 }

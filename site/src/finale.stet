@@ -1,6 +1,7 @@
 // What happens after a game: the coats are washed off, and the parade is run and repainted with
 // hindsight. None of it changes the game itself.
 import ./lineup
+import ./puzzles/blame { first_blunder }
 import ./rules/hindsight { peak }
 import ./rules/stay { show_minutes }
 import ./show
@@ -25,6 +26,8 @@ live repainted_until: Int? = match @phase {
 pub live performers = lineup.on_show(show.game, @repainted_until)
 
 pub live minute = if @phase == :curtain { lineup.spotlight(show.performers) } else { @playhead }
+
+pub live blunder = first_blunder(show.game)
 
 task start_afresh {
   restart on show.round

@@ -171,6 +171,8 @@ pub fn Game.is_solved(self) -> Bool {
   @is_over() and @cast.puzzle is not none and @has_reached_target() == @cast.person_sends()
 }
 
+pub fn Game.is_failed(self) -> Bool { @cast.puzzle is not none and @is_over() and not @is_solved() }
+
 // Whether all that happened between two games is that a horse was sent.
 spec fn was_sent(earlier: Game, later: Game, stay: Stay) -> Bool {
   earlier.parade.waiting is none

@@ -1,6 +1,7 @@
 // What the page says about a game.
 import ./game { Ending, Game }
 import ./lineup { as_painted, in_ring, name_of }
+import ./puzzles/blame { Blunder }
 import ./rules/hindsight { peak, repaint }
 import ./rules/parade { Parade, ring_capacity }
 import ./rules/pattern { Pattern, variety }
@@ -61,13 +62,25 @@ pub fn outcome(game: Game, ending: Ending) -> Text {
 
   news = if game.is_solved() {
     "Puzzle solved!"
-  } else if game.cast.puzzle is not none {
+  } else if game.is_failed() {
     "Puzzle failed."
   } else {
     reason(ending)
   }
 
   "{news} {who} {game.parade.patterns_used().with_noun("pattern", "patterns")}."
+}
+
+// Says why a puzzle was failed. With no blunder, the player gave up.
+pub fn failure(parade: Parade, blunder: Blunder?) -> Text {
+  Blunder { number, better } = blunder else return "You gave up while it could still have been won."
+  horse = parade.horses[number]
+  instead = match better {
+    :send(stay) => "A stay from {stay.enters} to {stay.leaves} would have kept it, but not {horse.stay.enters} to {horse.stay.leaves}."
+    :paint(pattern) => "{pattern.label} would have kept it, but not {horse.pattern.label}."
+  }
+
+  "The win slipped away with {name_of(number)}. {instead}"
 }
 
 // Says how many patterns were really needed, and names the horses that show it.

@@ -70,6 +70,37 @@
   background: repeating-linear-gradient(135deg, #b8283a59 0 5px, #fffdf8 0 10px);
 }
 
+.better {
+  border: 2px dashed var(--green);
+  border-radius: 8px;
+  pointer-events: none;
+}
+
+.better-stay {
+  inset-block: var(--gate-height) 0;
+  display: flex;
+  align-items: flex-start;
+  justify-content: center;
+  background: #0d6b4f14;
+}
+
+.better-stay b {
+  margin-top: 2px;
+  padding: 0 5px;
+  border-radius: 5px;
+  background: var(--green);
+  font-size: 0.7rem;
+  white-space: nowrap;
+  color: var(--paper);
+}
+
+.better-coat {
+  top: calc(var(--top) + 2px);
+  height: calc(var(--row-height) - 4px);
+}
+
+.better-coat :global(.swatch) { opacity: 0.35 }
+
 /* The bars are stacked among themselves, and under whatever takes the pointer. */
 .bars {
   position: absolute;

@@ -1,6 +1,8 @@
 // The chart of the parade: the gate where horses arrive, and then a row for each pattern.
+import ../art/coats { Swatch }
 import ../finale
 import ../lineup { Performer }
+import ../puzzles/blame { Blunder }
 import ../rules/pattern { Pattern }
 import ../rules/stay { Stay }
 import ../show
@@ -39,9 +41,10 @@ view Track() {
     if show.game.parade.waiting is some(stay) { <Band stay={stay}/> }
     for horse in finale.performers { <Trace horse={horse}/> }
     <div class="bars" role="list" aria-label="Horses">
-      for horse in finale.performers { <Bar horse={horse} is_marked={is_in_the_way(horse)}/> }
+      for horse in finale.performers { <Bar horse={horse} is_marked={is_in_the_way(horse) or finale.blunder?.number == horse.number}/> }
     </div>
     if show.game.is_over() {
+      if finale.blunder is some(blunder) { <BetterMove blunder={blunder}/> }
       <Review/>
     } else if show.game.person_may_paint() {
       <Offers/>
@@ -58,6 +61,19 @@ view Band(stay: Stay) { <Span stay={stay} class="band">""</Span> }
 view Sketch(stay: Stay) {
   <Band stay={stay}/>
   <Span stay={stay} class="sketch" class.crowded={not sketch.fits}>""</Span>
+}
+
+// The move that would have kept a puzzle's win. Hindsight's painting takes over the rows, so a
+// pattern is drawn there only beside the painter's own.
+view BetterMove(blunder: Blunder) {
+  match blunder.better {
+    :send(stay) => <Span stay={stay} class="better better-stay"><b>"{stay.enters} to {stay.leaves}"</b></Span>
+    :paint(pattern) => if not finale.shows_hindsight {
+      <Span stay={show.game.parade.horses[blunder.number].stay} class="better better-coat row-{pattern.name}">
+        <Swatch coat={pattern}/>
+      </Span>
+    }
+  }
 }
 
 // Whether the horse that's waiting, or else the one that's being sketched, meets this one.

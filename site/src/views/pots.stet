@@ -1,6 +1,7 @@
 // The two ways to choose a pattern: by its pot, or by its row in the chart.
 import ../art/coats { Swatch }
 import ../finale
+import ../puzzles/puzzle { Hint }
 import ../rules/pattern { Pattern }
 import ../show
 import ./timeline { Span }
@@ -9,7 +10,10 @@ fn is_blocked(pattern: Pattern) -> Bool {
   show.game.parade.waiting is some(stay) and show.game.parade.clashes(stay, pattern)
 }
 
-fn is_advised(pattern: Pattern) -> Bool { show.advice == :wins(:paint(pattern)) }
+// Whether Suggest has chosen this pattern, or it would have saved a failed puzzle.
+fn is_advised(pattern: Pattern) -> Bool {
+  show.advice == :wins(:paint(pattern)) or finale.blunder?.better == Hint.paint(pattern)
+}
 
 // A pot is never disabled outright, since it would lose the keyboard's focus between turns.
 pub view Pot(pattern: Pattern) {

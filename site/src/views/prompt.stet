@@ -1,4 +1,5 @@
 // The strip above the chart, which says whose turn it is and what they can do.
+import ../finale
 import ../game { Cast }
 import ../puzzles/book { next_puzzle }
 import ../puzzles/puzzle { Puzzle }
@@ -17,6 +18,11 @@ pub view Prompt() {
         :over(ending) => {
           <h2>{wording.outcome(show.game, ending)}</h2>
           <p>{wording.hindsight(show.game.parade)}</p>
+          if show.game.is_failed() {
+            <p class="trouble">{wording.failure(show.game.parade, finale.blunder)}</p>
+          } else if show.game.cast.puzzle is some(puzzle) {
+            <p class="advice">{puzzle.lesson}</p>
+          }
         }
       }
     </div>

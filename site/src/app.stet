@@ -6,6 +6,7 @@ import ./ribbons { Shelf, prize }
 import ./rules/pattern { Pattern }
 import ./show
 import ./sitting { Sitting }
+import ./stars { StarChart, star_won }
 import ./views/masthead { Masthead }
 import ./views/play { Play }
 import ./views/programme { Programme }
@@ -32,9 +33,16 @@ claim before Shelf.add(_, cast, won) {
   any prize(game) returned ribbon { game.cast == cast and ribbon == some(won) }
 }
 
-// Only `shelve` saves anything, and nothing makes an empty shelf to save over the real one.
-claim never uses Storage.set except [backstage.shelve, backstage.saved_shelf]
+// A star is pinned up only for the puzzle that won it.
+claim before StarChart.add(_, puzzle, won) {
+  any star_won(game) returned star { game.cast.puzzle == some(puzzle) and star == some(won) }
+}
+
+// Only `shelve` and `pin_star` save anything, and nothing makes an empty shelf or chart to save over
+// the real one.
+claim never uses Storage.set except [backstage.shelve, backstage.saved_shelf, backstage.pin_star, backstage.saved_stars]
 claim never uses Shelf.new except [backstage.saved_shelf]
+claim never uses StarChart.new except [backstage.saved_stars]
 
 const pot_keys: List<shortcuts.Command<Pattern>> = Pattern.all.map(pattern => {
   shortcuts.Command { id: pattern, label: pattern.label, keys: "{Int(pattern) + 1}" }

@@ -1,8 +1,9 @@
-// What the page does by itself in a game: it makes its own moves, and keeps the ribbons.
+// What the page does by itself in a game: it makes its own moves, and keeps the ribbons and stars.
 import storage
 import ./game { Game }
 import ./ribbons { Shelf, prize }
 import ./show
+import ./stars { StarChart, star_won }
 
 // These pauses let a person see one move before the next is made.
 const painter_pause = 600ms
@@ -10,6 +11,10 @@ const ringmaster_pause = 750ms
 
 live saved_shelf = storage.slot("ribbons", Shelf())
 pub live shelf = @saved_shelf.value
+
+// In this area a star outlasts even a browser that's killed just after it's won.
+live saved_stars = storage.slot("stars", StarChart(), area: :unsent)
+pub live star_chart = @saved_stars.value
 
 task play_for_the_page {
   run while show.is_open and show.game.page_may_move()
@@ -21,15 +26,22 @@ task play_for_the_page {
   }
 }
 
-task award_ribbon {
+task award_prize {
   run while show.game.is_over()
 
   shelve(show.game)
+  pin_star(show.game)
 }
 
-// This is the only code that may write to the browser's storage, by a claim in app.stet.
+// These two are the only code that may write to the browser's storage, by a claim in app.stet.
 fn shelve(game: Game) {
   won = prize(game) else return
   cast = game.cast
   @saved_shelf.change(it => it.add(cast, won))
+}
+
+fn pin_star(game: Game) {
+  won = star_won(game) else return
+  puzzle = game.cast.puzzle else return
+  @saved_stars.change(it => it.add(puzzle, won))
 }

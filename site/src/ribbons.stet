@@ -56,6 +56,7 @@ pub fn standing(game: Game) -> Ribbon? {
 // The ribbon that the game has won.
 pub fn prize(game: Game) -> Ribbon? {
   claim result == if game.is_over() { standing(game) } else { none }
+  claim game.cast.puzzle is none or result is none
 
   if not game.is_over() { return none }
   standing(game)

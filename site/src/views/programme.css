@@ -92,6 +92,7 @@ section > p {
 
 .billing b { font: 700 1.02rem var(--font-heading) }
 .billing small { font-size: 0.85rem; color: var(--soft-ink) }
+.billing .lesson { font-size: 0.8rem; color: var(--green) }
 .billing i { font-weight: 400; color: var(--soft-ink) }
 
 @media (width < 900px) {

@@ -1,5 +1,6 @@
 // The first screen, where a person chooses a role and an opponent, or a puzzle.
 import ../art/figure { Figure, Look, Portrait, painter_look, ringmaster_look }
+import ../art/medal { Medal }
 import ../art/rosette { Rosette }
 import ../backstage
 import ../game { Cast }
@@ -46,14 +47,21 @@ view Puzzles() {
 
 view PuzzleButton(puzzle: Puzzle) {
   terms = "{puzzle.goal()} with {puzzle.left.with_noun("horse", "horses")}"
+  best = backstage.star_chart.star_for(puzzle)
 
   <button
     class="plain opponent puzzle"
     aria-label={puzzle.title}
-    aria-description={terms}
+    aria-description={if best is some(star) { "{terms}. {star.label} star. {puzzle.lesson}" } else { terms }}
+    title={best.map(star => "Your best: {star.label}")}
     on.click={show.start(Cast { puzzle })}
   >
-    <span class="billing"><b>{puzzle.title}</b><small>{terms}</small></span>
+    <span class="billing">
+      <b>{puzzle.title}</b>
+      <small>{terms}</small>
+      if best is not none { <small class="lesson">{puzzle.lesson}</small> }
+    </span>
+    <Medal star={best}/>
   </button>
 }
 

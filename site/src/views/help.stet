@@ -45,6 +45,18 @@ pub view Help(on.close) {
       "Horses 1 and 2 never meet, so the painter gives them one pattern. Then 3 and 4 bridge the "
       "gap, and 4 needs a third pattern though only two are ever in the ring."
     </p>
+    <h3>"Puzzles"</h3>
+    <p>
+      "Twelve puzzles teach the rest of the tricks. Each begins with some horses already painted, and "
+      "their patterns count. You have one to three more horses in which to force a number of patterns "
+      "as the ringmaster, or to keep to a number as the painter. Your opponent never makes a mistake, "
+      "but every puzzle can be solved."
+    </p>
+    <p>
+      "Solving one wins a gold star. Suggest shows a move that still wins, and makes the star silver. "
+      "A ringmaster gives up with End parade. If you fail, you're shown the horse that cost you the "
+      "win in red, and a better move in green."
+    </p>
     <details>
       <summary>"How to force all seven (a spoiler)"</summary>
       <p>

@@ -92,3 +92,12 @@ test "it doesn't ask about a parade that's empty, finished, already left or only
   tab.reload()
   expect tab.browser_messages() == []
 }
+
+test "the help explains the puzzles and their stars" {
+  tab = open_game("How to play")
+  expect tab.texts(css(".help h3")).has("Puzzles")
+  expect tab.has_text(
+    css(".help"),
+    "Suggest shows a move that still wins, and makes the star silver.",
+  )
+}

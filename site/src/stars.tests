@@ -27,7 +27,8 @@ test "case 1: a puzzle that's solved unaided has a gold star and its lesson afte
   send(tab, 8, 15)
   expect tab.texts(css(".award")) == ["Gold star!"]
   expect stars_after_reload(tab) == ["Meet them all: Gold"] and tab.count(css(".star-gold")) == 1
-  expect tab.texts(css(".lesson")) == ["A horse that meets every pattern so far forces a new one."]
+  expect tab.texts(css(".lesson"))
+    == ["Enter once the ring has room, and stay until you've met every pattern."]
 }
 
 test "case 2: Suggest makes the star silver, and a gold one that was held stays gold" {
@@ -49,7 +50,7 @@ test "case 2: Suggest makes the star silver, and a gold one that was held stays 
 test "a suggestion counts even if it's ignored, but only in its own attempt" {
   tab = open_puzzle("Meet them all")
   tab.click("Suggest")
-  expect tab.texts(css(".goals .held")) == ["With Suggest"]
+  expect tab.texts(css(".goals .held")) == ["With help"]
   send(tab, 6, 30)
   expect tab.texts(css(".award")) == ["Silver star!"]
   tab.click("Try again")

@@ -20,7 +20,7 @@ test "case 2: the finale names and marks Ember, and shows a stay that wins" with
   tab.click("Try again")
   expect bars(tab).size == 4 and tab.count(css(".marked, .better")) == 0
   send(tab, 8, 15)
-  expect prompt(tab)[2] == "A horse that meets every pattern so far forces a new one."
+  expect prompt(tab)[2] == "Enter once the ring has room, and stay until you've met every pattern."
   expect tab.count(css(".marked, .better")) == 0
 }
 

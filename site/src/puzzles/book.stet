@@ -8,7 +8,7 @@ pub const puzzles: List<Puzzle> = [
   Puzzle {
     id: "meet",
     title: "Meet them all",
-    lesson: "A horse that meets every pattern so far forces a new one.",
+    lesson: "Enter once the ring has room, and stay until you've met every pattern.",
     given: given([(0, 6, :dapple), (3, 9, :leopard), (5, 12, :stars), (14, 18, :dapple)]),
     target: 4,
     left: 1,

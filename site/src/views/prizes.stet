@@ -17,7 +17,7 @@ view Stars() {
       for star in Star.all {
         <li class.held={star == star_at_stake(show.game)} title="{star.label} star">
           <Medal star={star}/>
-          if star == :gold { "Unaided" } else { "With Suggest" }
+          if star == :gold { "Unaided" } else { "With help" }
         </li>
       }
     </ul>

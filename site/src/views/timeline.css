@@ -89,7 +89,7 @@
   .bar b { padding: 0 2px; font-size: 0.62rem }
   .bar.marked { box-shadow: 0 0 0 1px var(--paper), 0 0 0 3px var(--red) }
 
-  @container (width < 50px) {
+  @container (width < 47px) {
     .bar b { display: none }
   }
 }

@@ -38,9 +38,15 @@ claim before StarChart.add(_, puzzle, won) {
   any star_won(game) returned star { game.cast.puzzle == some(puzzle) and star == some(won) }
 }
 
-// Only `shelve` and `pin_star` save anything, and nothing makes an empty shelf or chart to save over
-// the real one.
-claim never uses Storage.set except [backstage.shelve, backstage.saved_shelf, backstage.pin_star, backstage.saved_stars]
+// Only `shelve` and `pin_star` save anything, and nothing makes an empty shelf or chart to save
+// over the real one.
+claim never uses Storage.set except [
+  backstage.shelve,
+  backstage.saved_shelf,
+  backstage.pin_star,
+  backstage.saved_stars,
+]
+
 claim never uses Shelf.new except [backstage.saved_shelf]
 claim never uses StarChart.new except [backstage.saved_stars]
 

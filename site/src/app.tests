@@ -1,5 +1,5 @@
 import test_tabs { becomes_true, css, open_tab, wait }
-import ./steps { bars, open_game, prompt, ring, send }
+import ./steps { bars, open_game, open_puzzle, prompt, ring, send }
 
 with test_tabs
 
@@ -36,4 +36,9 @@ test "every screen fits a phone" {
 test "pressing things at random breaks nothing" {
   set_time_limit(2m)
   open_game("Play against Pip").run_random_steps(60)
+}
+
+test "pressing things at random in a puzzle breaks nothing" {
+  set_time_limit(2m)
+  open_puzzle(each("Over the wall", "Good neighbors")).run_random_steps(40)
 }

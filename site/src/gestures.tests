@@ -1,7 +1,7 @@
 // No move can be taken back, so one gesture must do one thing. These tests find each screen's
 // buttons and fields for themselves, so they also cover any that are added later.
 import test_tabs { BrowserTab, css, open_tab, wait }
-import ./steps { bars, open_game, prompt, send }
+import ./steps { bars, open_game, paint, prompt, send, to_puzzles }
 
 with test_tabs
 
@@ -14,15 +14,33 @@ type Screen =
   | repainting
   | rules
   | question
+  | puzzle_list
+  | puzzle_sketching
+  | puzzle_last_horse
+  | puzzle_over
 
-// The pots are all alike, and so are the rows, so the last of each stands for the rest.
-const controls = "button:enabled:not(.pot), input, .pad, .lens, :is(.pot, .offer):last-child"
+// The pots are all alike, and so are the rows and the puzzles, so the last of each stands for the
+// rest.
+const controls = "button:enabled:not(.pot, .puzzle), input, .pad, .lens, .pot:last-of-type, :is(.offer, .puzzle):last-child"
 
 // Loads the page afresh, and plays up to this screen.
 fn reach(tab: BrowserTab, screen: Screen) {
   tab.reload()
   match screen {
     :programme => return
+    :puzzle_list | :puzzle_sketching | :puzzle_last_horse | :puzzle_over => {
+      tab.click(to_puzzles)
+      if screen == :puzzle_sketching {
+        tab.click("Over the wall")
+        tab.click("Suggest")
+      } else if screen != :puzzle_list {
+        tab.click("Two pots")
+        paint(tab, if screen == :puzzle_over { "Hearts" } else { "Leopard" })
+      }
+
+      wait(600ms)
+      return
+    }
     :two_players => {
       tab.click("Two players, one screen")
       send(tab, 2, 9)
@@ -94,7 +112,7 @@ test "a finger that scrolls the page over the chart changes nothing" {
 
 test "a key that's held down on any control does no more than its first press did" {
   set_time_limit(2m)
-  screen = each(Screen.sketching, Screen.painting, Screen.two_players)
+  screen = each(Screen.sketching, Screen.painting, Screen.two_players, Screen.puzzle_sketching)
   key = each("enter", "space", "3")
   tab = open_tab("/")
   reach(tab, screen)
@@ -142,7 +160,7 @@ test "a ringmaster's button does something just when it looks ready" {
 // No claim stops show.stet from putting back an earlier game, so this looks for a way to do it.
 test "no key or control takes back a painted horse" {
   set_time_limit(2m)
-  screen = each(Screen.sketching, Screen.last_horse)
+  screen = each(Screen.sketching, Screen.last_horse, Screen.puzzle_last_horse)
   tab = open_tab("/")
   reach(tab, screen)
   painted = bars(tab).filter(bar => not bar.ends_with("unpainted"))

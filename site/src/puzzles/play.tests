@@ -2,7 +2,6 @@
 import random
 import ../game { Cast, Game }
 import ../rules/helpers { stay }
-import ../rules/pattern { Pattern }
 import ./book { puzzles }
 import ./puzzle { Hint }
 

@@ -1,5 +1,5 @@
 // The puzzles as they're played on the page. The numbered cases are those of their ticket.
-import test_tabs { BrowserTab, css, wait }
+import test_tabs { BrowserTab, css, open_tab, wait }
 import ../steps { bars, open_game, open_puzzle, paint, prompt, send, tally, to_puzzles }
 
 with test_tabs
@@ -166,4 +166,27 @@ test "a painter has no Suggest outside a puzzle" {
   tab = open_game("Play against Bertie")
   wait(1s)
   expect not tab.is_visible("Suggest")
+}
+
+// Tabs to the control with this label, and presses Enter.
+fn key_in(tab: BrowserTab, label: Str) {
+  for _ in 0..30 {
+    if not tab.is_focused(label) { tab.press("tab") }
+  }
+
+  expect tab.is_focused(label)
+  tab.press("enter")
+  wait(800ms)
+}
+
+test "the keyboard alone can open, solve and go on from a puzzle in each role" {
+  tab = open_tab("/")
+  for label in [to_puzzles, "Meet them all", "Suggest", "Leaves"] { key_in(tab, label) }
+
+  expect prompt(tab)[0] == "Puzzle solved! You forced 4 patterns."
+  for label in ["Next puzzle", "Puzzles", "Two pots", "Suggest", "Leopard"] { key_in(tab, label) }
+
+  for key in ["1", "2", "3"] { tab.press(key) }
+
+  expect prompt(tab)[0] == "Puzzle solved! You used 3 patterns."
 }

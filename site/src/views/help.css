@@ -37,3 +37,12 @@ figcaption {
   font-size: 0.82rem;
   text-align: center;
 }
+
+/* The rules are taller than most windows, so the way out stays in view. */
+footer {
+  position: sticky;
+  bottom: 0;
+  padding-top: 8px;
+  background: var(--paper);
+  box-shadow: 0 2rem var(--paper);
+}

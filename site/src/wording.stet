@@ -47,9 +47,9 @@ pub fn clash(parade: Parade, pattern: Pattern) -> Text? {
 }
 
 table reason(ending: Ending) -> Str {
-  :all_patterns => "The paintbox is empty!"
-  :stable_empty => "That was the last horse."
-  :ring_full    => "The ring is full."
+  :all_patterns              => "The paintbox is empty!"
+  :stable_empty              => "That was the last horse."
+  :ring_full                 => "The ring is full."
   :closed or :target_reached => "The parade is over."
 }
 

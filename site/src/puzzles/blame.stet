@@ -9,15 +9,15 @@ import ./puzzle { Hint, Puzzle }
 pub data Blunder { number: Int, better: Hint }
 
 // The horse that was waiting when the player made their move for this one.
-fn faced(puzzle: Puzzle, horse: Horse) -> Stay? {
+pub fn faced(puzzle: Puzzle, horse: Horse) -> Stay? {
   if puzzle.role() == :painter { horse.stay } else { none }
 }
 
-spec fn played(puzzle: Puzzle, horse: Horse) -> Hint {
+pub spec fn played(puzzle: Puzzle, horse: Horse) -> Hint {
   if puzzle.role() == :painter { :paint(horse.pattern) } else { :send(horse.stay) }
 }
 
-spec fn would_keep(puzzle: Puzzle, horses: [Horse], number: Int, move: Hint) -> Bool {
+pub spec fn would_keep(puzzle: Puzzle, horses: [Horse], number: Int, move: Hint) -> Bool {
   require 0 <= number < horses.size
 
   puzzle.keeps_the_win(horses[..number], faced(puzzle, horses[number]), move)

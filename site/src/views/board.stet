@@ -41,7 +41,12 @@ view Track() {
     if show.game.parade.waiting is some(stay) { <Band stay={stay}/> }
     for horse in finale.performers { <Trace horse={horse}/> }
     <div class="bars" role="list" aria-label="Horses">
-      for horse in finale.performers { <Bar horse={horse} is_marked={is_in_the_way(horse) or finale.blunder?.number == horse.number}/> }
+      for horse in finale.performers {
+        <Bar
+          horse={horse}
+          is_marked={is_in_the_way(horse) or finale.blunder?.number == horse.number}
+        />
+      }
     </div>
     if show.game.is_over() {
       if finale.blunder is some(blunder) { <BetterMove blunder={blunder}/> }
@@ -67,9 +72,14 @@ view Sketch(stay: Stay) {
 // pattern is drawn there only beside the painter's own.
 view BetterMove(blunder: Blunder) {
   match blunder.better {
-    :send(stay) => <Span stay={stay} class="better better-stay"><b>"{stay.enters} to {stay.leaves}"</b></Span>
+    :send(stay) => <Span stay={stay} class="better better-stay">
+      <b>"{stay.enters} to {stay.leaves}"</b>
+    </Span>
     :paint(pattern) => if not finale.shows_hindsight {
-      <Span stay={show.game.parade.horses[blunder.number].stay} class="better better-coat row-{pattern.name}">
+      <Span
+        stay={show.game.parade.horses[blunder.number].stay}
+        class="better better-coat row-{pattern.name}"
+      >
         <Swatch coat={pattern}/>
       </Span>
     }

@@ -39,7 +39,9 @@ view Puzzles() {
     for role in Role.all {
       <section>
         <h2>"Puzzles for the {role.name}"</h2>
-        for puzzle in puzzles.filter(puzzle => puzzle.role() == role) { <PuzzleButton puzzle={puzzle}/> }
+        for puzzle in puzzles.filter(puzzle => puzzle.role() == role) {
+          <PuzzleButton puzzle={puzzle}/>
+        }
       </section>
     }
   </div>
@@ -52,7 +54,9 @@ view PuzzleButton(puzzle: Puzzle) {
   <button
     class="plain opponent puzzle"
     aria-label={puzzle.title}
-    aria-description={if best is some(star) { "{terms}. {star.label} star. {puzzle.lesson}" } else { terms }}
+    aria-description={
+      if best is some(star) { "{terms}. {star.label} star. {puzzle.lesson}" } else { terms }
+    }
     title={best.map(star => "Your best: {star.label}")}
     on.click={show.start(Cast { puzzle })}
   >
@@ -75,7 +79,9 @@ view Opponents() {
       "Horses that meet in the ring must wear different coats, and only three fit at once. "
       <em>"So how could anyone be forced to use seven patterns?"</em>
     </p>
-    <button class="primary to-puzzles" on.click={@shows_puzzles = true}>"Learn the tricks in twelve puzzles"</button>
+    <button class="primary to-puzzles" on.click={@shows_puzzles = true}>
+      "Learn the tricks in twelve puzzles"
+    </button>
     <section>
       <h2>"Be the ringmaster"</h2>
       <p>"Choose when each horse enters and leaves, and force out every pattern."</p>

@@ -34,7 +34,9 @@ pub view Prompt() {
       <RingmasterButtons/>
     } else if show.game.cast.puzzle is not none {
       <div class="buttons">
-        <button class.idle={not show.game.person_may_paint()} on.click={show.advise()}>"Suggest"</button>
+        <button class.idle={not show.game.person_may_paint()} on.click={show.advise()}>
+          "Suggest"
+        </button>
       </div>
     }
     <Tally/>
@@ -45,9 +47,13 @@ view PuzzleButtons(puzzle: Puzzle) {
   is_solved = show.game.is_solved()
 
   <div class="buttons">
-    <button class.primary={not is_solved} on.click={show.start(Cast { puzzle })}>"Try again"</button>
+    <button class.primary={not is_solved} on.click={show.start(Cast { puzzle })}>
+      "Try again"
+    </button>
     if next_puzzle(puzzle) is some(next) {
-      <button class.primary={is_solved} on.click={show.start(Cast { puzzle: next })}>"Next puzzle"</button>
+      <button class.primary={is_solved} on.click={show.start(Cast { puzzle: next })}>
+        "Next puzzle"
+      </button>
     }
   </div>
 }

@@ -111,8 +111,6 @@ pub fn best_pattern(position: Position, stay: Stay, target: Target, left: Size) 
   }
 
   for later in reverse 0..left {
-    invariant every more in later + 1..left { is_forcing(position.horses, stay, target, more) }
-
     if winning_pattern(position, stay, target, later + 1) is some(pattern) {
       spec painted = position.horses + [Horse { stay, pattern }]
       prove every fewer in 0..=later { not can_force(painted, target, fewer) } by {

@@ -123,7 +123,6 @@ fn Position.can_force_at_once(self, target: Target) -> Bool {
   var met = PatternSet(), enters = 0
   for minute in 0..show_minutes {
     invariant 0 <= enters <= minute and (enters == 0 or @survey.is_full(enters - 1))
-    invariant every earlier in enters..minute { not @survey.is_full(earlier) }
     invariant every pattern: Pattern {
       met.has(pattern) == any earlier in enters..minute { @survey.at(earlier).has(pattern) }
     }

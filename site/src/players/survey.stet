@@ -95,10 +95,6 @@ pub fn Survey.open_stays(self) -> List<Stay> {
 
   var stays = List<Stay>()
   for enters in 0..show_minutes {
-    invariant every stay: Stay {
-      stay.enters >= enters or stays.has(stay) or @is_blocked(stay)
-    }
-
     for last in enters..show_minutes {
       invariant every stay: Stay {
         stay.enters > enters

@@ -13,11 +13,11 @@ pub fn faced(puzzle: Puzzle, horse: Horse) -> Stay? {
   if puzzle.role() == :painter { horse.stay } else { none }
 }
 
-pub spec fn played(puzzle: Puzzle, horse: Horse) -> Hint {
+spec fn played(puzzle: Puzzle, horse: Horse) -> Hint {
   if puzzle.role() == :painter { :paint(horse.pattern) } else { :send(horse.stay) }
 }
 
-pub spec fn would_keep(puzzle: Puzzle, horses: [Horse], number: Int, move: Hint) -> Bool {
+spec fn would_keep(puzzle: Puzzle, horses: [Horse], number: Int, move: Hint) -> Bool {
   require 0 <= number < horses.size
 
   puzzle.keeps_the_win(horses[..number], faced(puzzle, horses[number]), move)

@@ -1,13 +1,11 @@
 // Why puzzles are fair. book.tests shows that each begins winnable, and a game's own claims that
 // the opponent's move and a suggested one both keep it so. These proofs do the rest.
 import ../game { Game }
-import ../rules/forcing {
-  a_horse_adds_its_pattern, can_force, crowd_among, is_forcing, may_paint, may_send, patterns_among,
-}
+import ../rules/forcing { can_force, is_forcing, may_paint, may_send, patterns_among }
 import ../rules/parade { Horse, Parade }
 import ../rules/pattern { Pattern }
 import ../rules/stay { Stay }
-import ./blame { faced, first_blunder, played, threw_it_away, would_keep }
+import ./blame { faced, first_blunder, threw_it_away }
 import ./puzzle { Hint, Puzzle }
 
 // The moves that the solver weighs are just those that a parade takes.
@@ -76,20 +74,12 @@ proof fn winnable_until_thrown_away(game: Game, puzzle: Puzzle, count: Int) {
 
   claim puzzle.is_winnable(horses[..count], none)
 
-  if count == puzzle.given.horses.size {
-    prove horses[..count] == puzzle.given.horses
-    return
-  }
+  if count == puzzle.given.horses.size { return }
 
   spec number = count - 1
   it_was_allowed(game.parade, number)
-  if number == puzzle.given.horses.size {
-    prove horses[..number] == puzzle.given.horses
-  } else {
-    winnable_until_thrown_away(game, puzzle, number)
-  }
+  if number > puzzle.given.horses.size { winnable_until_thrown_away(game, puzzle, number) }
 
-  prove puzzle.is_winnable(horses[..number], faced(puzzle, horses[number]))
   one_horse_later(puzzle, horses, number)
 }
 
@@ -103,10 +93,8 @@ proof fn one_horse_later(puzzle: Puzzle, horses: [Horse], number: Int) {
   spec horse = horses[number]
   prove horses[..number + 1]
     == horses[..number] + [Horse { stay: horse.stay, pattern: horse.pattern }]
-  a_horse_adds_its_pattern(horses[..number], horse)
   if puzzle.role() == :ringmaster and patterns_among(horses[..number]) >= puzzle.target { return }
   some_move_keeps_the_win(puzzle, horses[..number], faced(puzzle, horse))
-  prove would_keep(puzzle, horses, number, played(puzzle, horse))
 }
 
 // Each horse of a parade could be sent and painted as it was, after those before it.
@@ -116,10 +104,4 @@ proof fn it_was_allowed(parade: Parade, number: Int) {
   spec horse = parade.horses[number]
   claim may_send(parade.horses[..number], horse.stay)
   claim may_paint(parade.horses[..number], horse.stay, horse.pattern)
-
-  prove every minute in horse.stay.enters..horse.stay.leaves {
-    crowd_among(parade.horses[..number], minute)
-      < crowd_among(parade.horses, minute)
-      <= parade.crowd(minute)
-  }
 }

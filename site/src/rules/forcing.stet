@@ -45,7 +45,7 @@ pub spec fn is_forcing(horses: [Horse], stay: Stay, target: Int, left: Int) -> B
   }
 }
 
-pub proof fn a_horse_adds_its_pattern(horses: [Horse], horse: Horse) {
+proof fn a_horse_adds_its_pattern(horses: [Horse], horse: Horse) {
   claim every pattern: Pattern {
     wears(horses + [horse], pattern) == (wears(horses, pattern) or pattern == horse.pattern)
   }
@@ -63,7 +63,6 @@ pub proof fn too_few_horses(horses: [Horse], target: Int, left: Int) {
   if left == 0 { return }
   spec pattern = Pattern.all.first_where(unopened => not wears(horses, unopened)) else :dapple
   prove every stay: Stay { not is_forcing(horses, stay, target, left - 1) } by {
-    a_horse_adds_its_pattern(horses, Horse { stay, pattern })
     too_few_horses(horses + [Horse { stay, pattern }], target, left - 1)
   }
 }
@@ -76,7 +75,6 @@ pub proof fn no_horse_to_spare(horses: [Horse], stay: Stay, target: Int, left: I
       not can_force(horses + [Horse { stay, pattern }], target, left)
     }
   } by {
-    a_horse_adds_its_pattern(horses, Horse { stay, pattern })
     if wears(horses, pattern) {
       too_few_horses(horses + [Horse { stay, pattern }], target, left)
     }

@@ -24,9 +24,17 @@ pub data Cast { ringmaster: Ringmaster? = none, painter: Painter? = none, puzzle
 
 pub fn Cast.horses(self) -> Int { @puzzle?.horses() else @ringmaster?.horses else full_stable }
 
-pub fn Cast.person_sends(self) -> Bool { @ringmaster is none and @puzzle?.role() != some(:painter) }
+pub fn Cast.person_sends(self) -> Bool {
+  claim result
+    == if @puzzle is some(puzzle) { puzzle.given.waiting is none } else { @ringmaster is none }
+
+  @ringmaster is none and @puzzle?.role() != some(:painter)
+}
 
 pub fn Cast.person_paints(self) -> Bool {
+  claim result
+    == if @puzzle is some(puzzle) { puzzle.given.waiting is not none } else { @painter is none }
+
   @painter is none and @puzzle?.role() != some(:ringmaster)
 }
 

@@ -51,6 +51,15 @@ proof fn some_move_keeps_the_win(puzzle: Puzzle, horses: [Horse], waiting: Stay?
 pub proof fn a_win_that_is_kept_solves_it(game: Game) {
   require game.cast.puzzle is not none, game.is_over(), game.turn() != :over(:closed)
   claim game.is_solved() == game.is_winnable()
+
+  // Short of the target and of the last horse, only a full ring ends it.
+  spec horses = game.parade.horses
+  prove patterns_among(horses) == game.parade.patterns_used()
+  if game.turn() == :over(:ring_full) {
+    prove every stay: Stay {
+      game.parade.crowd(stay.enters) == 3 and not may_send(horses, stay)
+    }
+  }
 }
 
 // If a fair puzzle is failed and no horse is blamed, the player gave up while they could still win.

@@ -1,11 +1,13 @@
-// Repaints a finished parade in the fewest patterns possible.
+// Repaints a finished parade in the fewest patterns possible, and changes as few coats as it can.
 //
 // The painter has to take horses in the order in which they're sent. Hindsight takes them in the
 // order in which they enter, and then a horse needs a new pattern only if all the earlier patterns
 // are in the ring with it. So it needs no more patterns than the ring's largest crowd, and plainly
-// no painting can do with fewer.
+// no painting can do with fewer. Then it tries every palette of that size, for a painting that's
+// closer to the painter's.
+import ./closest { changes, closest_painting }
 import ./parade { Horse, Parade }
-import ./pattern { Pattern, variety }
+import ./pattern { Pattern, palettes, variety }
 import ./stay { show_minutes }
 
 // Whether a painting gives every horse a pattern that none of the horses it meets has.
@@ -36,6 +38,22 @@ pub fn peak(horses: [Horse]) -> Peak {
 
 // Returns a pattern for each of the parade's horses.
 pub fn repaint(parade: Parade) -> List<Pattern> {
+  claim is_proper(parade.horses, result)
+  claim variety(result) <= peak(parade.horses).crowd
+  claim never panics
+
+  horses = parade.horses
+  var best = paint_afresh(parade)
+  for palette in palettes(peak(horses).crowd) {
+    painting = closest_painting(horses, palette) else continue
+    if changes(horses, painting) < changes(horses, best) { best = painting }
+  }
+
+  best
+}
+
+// A painting in the fewest patterns, which pays no heed to the painter's coats.
+fn paint_afresh(parade: Parade) -> List<Pattern> {
   claim is_proper(parade.horses, result)
   claim every pattern in result { Int(pattern) < peak(parade.horses).crowd }
   claim never panics

@@ -1,5 +1,5 @@
-// What happens after a game: the coats are washed off, and the parade is run and repainted with
-// hindsight. None of it changes the game itself.
+// What happens after a game: the coats that have to change are washed off, and the parade is run
+// and repainted with hindsight. None of it changes the game itself.
 import ./lineup
 import ./puzzles/blame { first_blunder }
 import ./rules/hindsight { peak }

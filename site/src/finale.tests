@@ -1,5 +1,5 @@
 import test_tabs { BrowserTab, css, wait }
-import ./steps { bars, open_game, prompt, ring, send, tally }
+import ./steps { bars, open_game, open_puzzle, paint, prompt, ring, send, tally }
 
 with test_tabs
 
@@ -35,10 +35,11 @@ test "the verdict gives both counts, and the horses that prove the lower" {
   expect prompt(tab) == [
     "The parade is over. You forced 3 patterns.",
     "With hindsight 2 are enough. No fewer will do, since Apple and Clover meet in minute 1.",
+    "2 coats had to change.",
   ]
 }
 
-test "the parade is washed and then repainted in order of entry, all by itself" {
+test "the coats that change are washed and then repainted in order of entry, all by itself" {
   tab = finished_chain()
   expect bars(tab) == as_dot_painted
   wait(2700ms)
@@ -71,7 +72,7 @@ test "a replay can be cut short" {
   tab = finished_chain()
   wait(15s)
   tab.click("Replay")
-  expect tab.count(css(".bar.washed")) == 3
+  expect tab.texts(css(".bar.washed")) == ["Biscuit", "Domino"]
   tab.click("With hindsight")
   expect bars(tab) == with_hindsight
 }
@@ -87,6 +88,7 @@ test "playing again in the middle of the repainting starts clean" {
   expect prompt(tab) == [
     "The parade is over. You forced 1 pattern.",
     "No two horses meet, so with hindsight 1 is enough.",
+    "No coat had to change.",
   ]
 }
 
@@ -139,4 +141,92 @@ test "scrolling the page with a finger on the chart doesn't stop the repainting"
   expect bars(tab)[1] == "Biscuit, 6 to 9, unpainted"
   wait(10s)
   expect bars(tab) == with_hindsight and tab.value("Minute in the ring") == "1"
+}
+
+// The numbered cases are those of the ticket "Hindsight should leave good coats alone".
+
+fn painted_by_hand(horses: [(Int, Int, Str)]) -> BrowserTab {
+  tab = open_game("Two players, one screen")
+  for (enters, leaves, pattern) in horses {
+    send(tab, enters, leaves)
+    tab.click(pattern)
+  }
+
+  tab
+}
+
+fn painting_on_show(tab: BrowserTab) -> List<Text> { tab.texts(css("[aria-pressed=true]")) }
+
+// Whether just these horses are on the chart and at the ring, none washed and with no outlines.
+fn is_untouched(tab: BrowserTab, coats: [Str]) -> Bool {
+  for i, coat in coats {
+    if tab.count(css(".bar:nth-child({i + 1}).row-{coat} .coat-{coat}")) != 1 { return false }
+    if tab.count(css(":nth-child({i + 1} of .performer) .coat-{coat}")) != 1 { return false }
+  }
+
+  tab.count(css(".bar")) == coats.size and tab.count(css(".washed, .trace")) == 0
+}
+
+test "cases 1 and 2: good coats stay in their own rows, all through a replay" {
+  tab = painted_by_hand([(0, 5, "Moons"), (3, 8, "Hearts"), (6, 10, "Moons")])
+  tab.click("End parade")
+  wait(10s)
+  expect painting_on_show(tab) == ["With hindsight"]
+  expect is_untouched(tab, ["moons", "hearts", "moons"])
+  expect tally(tab) == ["3 of 40", "2", "2"] and prompt(tab)[2] == "No coat had to change."
+
+  var minutes = Set<Text>()
+  tab.click("Replay")
+  for _ in 0..100 {
+    minutes.add(tab.value("Minute in the ring"))
+    expect is_untouched(tab, ["moons", "hearts", "moons"])
+    wait(50ms)
+  }
+
+  expect minutes.size == 36
+}
+
+test "case 3: hindsight agrees with Dot, though her first horse isn't the first to enter" {
+  tab = open_game("Play against Dot")
+  for (enters, leaves) in [(4, 10), (0, 6), (8, 12)] { send(tab, enters, leaves) }
+
+  tab.click("End parade")
+  expect is_untouched(tab, ["dapple", "leopard", "leopard"])
+  tab.click("With hindsight")
+  expect is_untouched(tab, ["dapple", "leopard", "leopard"])
+  expect prompt(tab)[2] == "No coat had to change."
+}
+
+test "case 4: a full ring keeps the last three patterns in the box" {
+  tab = painted_by_hand([(0, 36, "Daisies"), (0, 36, "Harlequin"), (0, 36, "Moons")])
+  expect prompt(tab)[0].starts_with("The ring is full.")
+  wait(10s)
+  expect painting_on_show(tab) == ["With hindsight"]
+  expect ring(tab) == "In the ring: Apple in Daisies, Biscuit in Harlequin, Clover in Moons"
+}
+
+test "case 5: Two pots, solved without a slip, keeps all five coats" {
+  tab = open_puzzle("Two pots")
+  paint(tab, "Leopard")
+  for key in ["1", "2", "3"] { tab.press(key) }
+
+  expect prompt(tab)[0].starts_with("Puzzle solved!") and tab.is_visible("Gold star!")
+  painted = bars(tab)
+  wait(15s)
+  expect painting_on_show(tab) == ["With hindsight"] and bars(tab) == painted and painted.size == 5
+  expect prompt(tab)[2] == "No coat had to change." and tab.count(css(".trace")) == 0
+}
+
+test "only the one horse that changes is washed, in the chart and the ring, and leaves an outline" {
+  tab = painted_by_hand([
+    (0, 5, "Moons"), (3, 12, "Hearts"), (9, 15, "Daisies"), (13, 20, "Hearts"), (18, 24, "Moons"),
+  ])
+  tab.click("End parade")
+  expect prompt(tab)[2] == "1 coat had to change." and tab.count(css(".trace")) == 0
+  wait(2100ms)
+  expect tab.texts(css(".bar.washed.row-daisies")) == ["Clover"]
+  expect tab.count(css(".bar .coat-blank")) == 1 and tab.count(css(".performer .coat-blank")) == 1
+  wait(10s)
+  expect bars(tab)[2] == "Clover, 9 to 15, Moons" and tab.count(css(".washed, .coat-blank")) == 0
+  expect tab.count(css(".trace")) == 1 and tab.count(css(".trace.row-daisies .coat-daisies")) == 1
 }

@@ -24,7 +24,8 @@ pub fn initial_of(number: Int) -> Text {
 
 expect Set.of(names + List.filled_by(full_stable, initial_of)).size == 2 * full_stable
 
-// A horse with no coat is waiting to be painted. After a game, `former` is the coat that it had.
+// A horse with no coat is waiting to be painted. After a game, `former` is the coat that it had, if
+// hindsight gives it another.
 pub data Performer { key number: Int, stay: Stay, coat: Pattern?, former: Pattern? = none }
 
 pub fn Performer.name(self) -> Text { name_of(@number) }
@@ -51,19 +52,26 @@ pub fn as_painted(parade: Parade) -> List<Performer> {
   lineup
 }
 
-// The parade with hindsight. Horses that enter after the minute `until` have only been washed.
+// The parade with hindsight. A horse whose coat changes has only been washed if it enters after the
+// minute `until`. The others wear their coats throughout.
 pub fn repainted(parade: Parade, until: Int = show_minutes) -> List<Performer> {
   claim result.size == parade.horses.size
   claim every i, shown in result {
+    (before, after) = (parade.horses[i].pattern, repaint(parade)[i])
     shown.number == i
       and shown.stay == parade.horses[i].stay
-      and shown.former == some(parade.horses[i].pattern)
-      and shown.coat == if shown.stay.enters <= until { some(repaint(parade)[i]) } else { none }
+      and shown.former == (if before == after { none } else { some(before) })
+      and shown.coat
+        == if before == after or shown.stay.enters <= until { some(after) } else { none }
   }
 
   coats = repaint(parade)
   List.filled_by(parade.horses.size, number => {
     horse = parade.horses[number]
+    if coats[number] == horse.pattern {
+      return Performer { number, stay: horse.stay, coat: horse.pattern }
+    }
+
     coat = if horse.stay.enters <= until { some(coats[number]) } else { none }
     Performer { number, stay: horse.stay, coat, former: horse.pattern }
   })

@@ -59,6 +59,19 @@ fn judge_finale(tab: BrowserTab) -> List<Drawn> {
   expect tab.count(css(".pot:not(.sealed)")) == most
   expect prompt(tab)[1] == verdict(painted, crowds.find(most) else 0)
 
+  // Just the horses that differ are counted, and leave outlines in their old rows.
+  changed = List.filled_by(painted.size, i => i).filter(i => hindsight[i] != painted[i])
+  expect prompt(tab)[2] == match changed.size {
+    0 => "No coat had to change."
+    1 => "1 coat had to change."
+    else => "{changed.size} coats had to change."
+  }
+
+  for pattern in Pattern.all {
+    expect tab.count(css(".trace.row-{pattern.name}"))
+      == changed.count(i => painted[i].coat == pattern.name)
+  }
+
   expect_a_fair_parade(tab, hindsight)
   tab.click("As painted")
   expect chart(tab) == painted

@@ -2,6 +2,7 @@
 import ./game { Ending, Game }
 import ./lineup { as_painted, in_ring, name_of }
 import ./puzzles/blame { Blunder }
+import ./rules/closest { changes }
 import ./rules/hindsight { peak, repaint }
 import ./rules/parade { Parade, ring_capacity }
 import ./rules/pattern { Pattern, variety }
@@ -90,6 +91,13 @@ pub fn hindsight(parade: Parade) -> Text {
   minute = peak(parade.horses).minute
   together = listed(in_ring(as_painted(parade), minute).map(horse => horse.name()))
   "With hindsight {needed} are enough. No fewer will do, since {together} meet in minute {minute}."
+}
+
+// Says how many of the painter's coats hindsight changes.
+pub fn changed_coats(parade: Parade) -> Text {
+  count = changes(parade.horses, repaint(parade))
+  coats = if count == 0 { "No coat" } else { count.with_noun("coat", "coats") }
+  "{coats} had to change."
 }
 
 expect listed([]) == "" and listed(["a"]) == "a" and listed(["a", "b", "c"]) == "a, b and c"

@@ -13,6 +13,7 @@ test "case 2: the finale names and marks Ember, and shows a stay that wins" with
   expect prompt(tab) == [
     "Puzzle failed. You forced 3 patterns.",
     "With hindsight 3 are enough. No fewer will do, since Apple, Biscuit and Clover meet in minute 5.",
+    "No coat had to change.",
     "The win slipped away with Ember. A stay from 8 to 15 would have kept it, but not 9 to 16.",
   ]
   wait(20s)
@@ -20,7 +21,7 @@ test "case 2: the finale names and marks Ember, and shows a stay that wins" with
   tab.click("Try again")
   expect bars(tab).size == 4 and tab.count(css(".marked, .better")) == 0
   send(tab, 8, 15)
-  expect prompt(tab)[2] == "Enter once the ring has room, and stay until you've met every pattern."
+  expect prompt(tab)[3] == "Enter once the ring has room, and stay until you've met every pattern."
   expect tab.count(css(".marked, .better")) == 0
 }
 
@@ -31,7 +32,7 @@ test "case 4: the first horse is blamed, whether the rest are sent or given up" 
   send(tab, 30, 32)
   if each(true, false) { send(tab, 33, 35) } else { tab.click("End parade") }
   expect prompt(tab)[0].starts_with("Puzzle failed.")
-  expect prompt(tab)[2].starts_with("The win slipped away with Domino. ")
+  expect prompt(tab)[3].starts_with("The win slipped away with Domino. ")
     and marked(tab) == ["Domino"]
 }
 
@@ -39,7 +40,7 @@ test "a later horse is blamed if the first was right" with test_tabs {
   tab = open_puzzle("Over the wall")
   for (enters, leaves) in [(14, 20), (30, 34), (0, 2)] { send(tab, enters, leaves) }
 
-  expect prompt(tab)[2].starts_with("The win slipped away with Ember. ")
+  expect prompt(tab)[3].starts_with("The win slipped away with Ember. ")
     and marked(tab) == ["Ember"]
 }
 
@@ -49,7 +50,7 @@ test "case 6: Dapple is punished by the next horse, and Hearts fails at once" wi
   expect bars(tab)[4] == "Ember, 10 to 15, unpainted"
   tab.click("Hearts")
   expect prompt(tab)[0] == "Puzzle failed. You used 4 patterns."
-  expect prompt(tab)[2]
+  expect prompt(tab)[3]
     == "The win slipped away with Domino. Leopard would have kept it, but not Dapple."
   expect marked(tab) == ["Domino"] and tab.count(css(".better.row-leopard .coat-leopard")) == 1
   wait(20s)
@@ -57,7 +58,7 @@ test "case 6: Dapple is punished by the next horse, and Hearts fails at once" wi
   tab.click("Try again")
   paint(tab, "Hearts")
   expect bars(tab).size == 4 and tally(tab) == ["4 of 5", "4", "3"]
-  expect prompt(tab)[2]
+  expect prompt(tab)[3]
     == "The win slipped away with Domino. Leopard would have kept it, but not Hearts."
 }
 
@@ -66,7 +67,7 @@ test "case 7: giving up a puzzle that could be won blames no horse" with test_ta
   if each(true, false) { send(tab, 14, 20) }
   tab.click("End parade")
   expect prompt(tab)[0] == "Puzzle failed. You forced 3 patterns."
-  expect prompt(tab)[2] == "You gave up while it could still have been won."
+  expect prompt(tab)[3] == "You gave up while it could still have been won."
   expect tab.count(css(".marked, .better")) == 0
 }
 

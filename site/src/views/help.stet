@@ -34,7 +34,8 @@ pub view Help(on.close) {
     </p>
     <p>
       "The parade ends with the seventh pattern, the last horse or a full ring, or when the "
-      "ringmaster says so. Then it's repainted with hindsight, which never takes more than three."
+      "ringmaster says so. Then it's repainted with hindsight, which never takes more than three "
+      "patterns, and changes as few coats as it can."
     </p>
     <h3>"A first trap"</h3>
     <div class="traps">

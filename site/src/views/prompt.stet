@@ -18,6 +18,7 @@ pub view Prompt() {
         :over(ending) => {
           <h2>{wording.outcome(show.game, ending)}</h2>
           <p>{wording.hindsight(show.game.parade)}</p>
+          <p>{wording.changed_coats(show.game.parade)}</p>
           if show.game.is_failed() {
             <p class="trouble">{wording.failure(show.game.parade, finale.blunder)}</p>
           } else if show.game.cast.puzzle is some(puzzle) {

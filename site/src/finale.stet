@@ -12,6 +12,10 @@ pub type Phase = curtain | repainting | with_hindsight | as_painted
 pub var phase = Phase.curtain
 var playhead = 0
 
+// Whether the repainting that's running ends on hindsight's painting, or goes back to the
+// painter's.
+var rests_on_hindsight = true
+
 tested claim show.game.is_over() or @phase == :curtain
 
 pub live shows_hindsight = @phase is :repainting | :with_hindsight
@@ -38,8 +42,9 @@ task start_afresh {
 task raise_curtain {
   run while show.is_open and show.game.is_over() and @phase == :curtain
 
+  // The blame for a failed puzzle speaks of the painter's coats, so those are what's left on show.
   await sleep(2s)
-  repaint()
+  repaint(ends_with_hindsight: not show.game.is_failed())
 }
 
 task run_parade {
@@ -53,7 +58,7 @@ task run_parade {
 
   // It comes to rest on the crowd that shows why no fewer patterns would do.
   @playhead = peak(show.game.parade.horses).minute
-  @phase = :with_hindsight
+  @phase = if @rests_on_hindsight { :with_hindsight } else { :as_painted }
 }
 
 // The parade hurries through the minutes in which no horse enters.
@@ -61,7 +66,8 @@ fn time_on(minute: Int) -> Duration {
   if show.performers.any(horse => horse.stay.enters == minute) { 480ms } else { 90ms }
 }
 
-pub fn repaint() {
+pub fn repaint(ends_with_hindsight: Bool = true) {
+  @rests_on_hindsight = ends_with_hindsight
   @playhead = 0
   @phase = :repainting
 }

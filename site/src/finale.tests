@@ -230,3 +230,46 @@ test "only the one horse that changes is washed, in the chart and the ring, and 
   expect bars(tab)[2] == "Clover, 9 to 15, Moons" and tab.count(css(".washed, .coat-blank")) == 0
   expect tab.count(css(".trace")) == 1 and tab.count(css(".trace.row-daisies .coat-daisies")) == 1
 }
+
+test "case 6: a failed puzzle comes to rest as it was painted, and a replay with hindsight" {
+  tab = open_puzzle("Meet them all")
+  send(tab, 9, 16)
+  wait(3s)
+  expect painting_on_show(tab) == ["With hindsight"]
+  wait(15s)
+  expect painting_on_show(tab) == ["As painted"] and tab.value("Minute in the ring") == "5"
+  expect tab.texts(css(".bar.marked")) == ["Ember"] and tab.texts(css(".better")) == ["8 to 15"]
+  tab.click("With hindsight")
+  expect bars(tab)[3..] == ["Domino, 14 to 18, Dapple", "Ember, 9 to 16, Leopard"]
+  tab.click("Replay")
+  wait(15s)
+  expect painting_on_show(tab) == ["With hindsight"] and tab.value("Minute in the ring") == "5"
+}
+
+test "a failed painter is left with their own coats and the better one, until they solve it" {
+  tab = open_puzzle("Two pots")
+  paint(tab, "Hearts")
+  painted = bars(tab)
+  wait(15s)
+  expect bars(tab) == painted and tab.count(css(".better.row-leopard")) == 1
+  expect prompt(tab)[2] == "1 coat had to change." and tab.count(css(".trace")) == 0
+  tab.click("Try again")
+  paint(tab, "Leopard")
+  for key in ["1", "2", "3"] { tab.press(key) }
+
+  wait(15s)
+  expect painting_on_show(tab) == ["With hindsight"]
+}
+
+test "a puzzle that's given up rests as painted, unless Replay is pressed before or on the way" {
+  tab = open_puzzle("Over the wall")
+  tab.click("End parade")
+  pause: Duration? = each(none, some(1s), some(3s))
+  if pause is some(time) {
+    wait(time)
+    tab.click("Replay")
+  }
+
+  wait(15s)
+  expect painting_on_show(tab) == [if pause is none { "As painted" } else { "With hindsight" }]
+}

@@ -69,6 +69,8 @@
   line-height: 1.35;
 }
 
+.bar .stand-in { display: none }
+
 .bar.marked {
   box-shadow: 0 0 0 1.5px var(--paper), 0 0 0 4px var(--red);
 }
@@ -91,5 +93,6 @@
 
   @container (width < 47px) {
     .bar b { display: none }
+    .bar .stand-in { display: block }
   }
 }

@@ -52,7 +52,13 @@ pub view Bar(horse: Performer, is_marked: Bool) {
     title={describe(horse)}
   >
     <Swatch coat={horse.coat}/>
-    <b aria-hidden="true">{label(horse)}</b>
+    if horse.stay.minutes() >= 3 {
+      // The style sheet shows the initial in place of a name that there's no room for.
+      <b aria-hidden="true">{horse.name()}</b>
+      <b class="stand-in" aria-hidden="true">{initial_of(horse.number)}</b>
+    } else {
+      <b aria-hidden="true">{initial_of(horse.number)}</b>
+    }
   </Span>
 }
 
@@ -61,10 +67,6 @@ pub view Trace(horse: Performer) {
   former = horse.former else return
 
   <Span stay={horse.stay} class="trace row-{former.name}"><Swatch coat={former}/></Span>
-}
-
-fn label(horse: Performer) -> Text {
-  if horse.stay.minutes() >= 3 { horse.name() } else { initial_of(horse.number) }
 }
 
 fn describe(horse: Performer) -> Text {

@@ -5,7 +5,7 @@
 // are in the ring with it. So it needs no more patterns than the ring's largest crowd, and plainly
 // no painting can do with fewer. Then it tries every palette of that size, for a painting that's
 // closer to the painter's.
-import ./closest { changes, closest_painting }
+import ./closest { changes, closest_painting, is_painted_from }
 import ./parade { Horse, Parade }
 import ./pattern { Pattern, palettes, variety }
 import ./stay { show_minutes }
@@ -40,12 +40,28 @@ pub fn peak(horses: [Horse]) -> Peak {
 pub fn repaint(parade: Parade) -> List<Pattern> {
   claim is_proper(parade.horses, result)
   claim variety(result) <= peak(parade.horses).crowd
+  claim every rival: List<Pattern> {
+    if is_proper(parade.horses, rival) and variety(rival) == peak(parade.horses).crowd {
+      changes(parade.horses, result) <= changes(parade.horses, rival)
+    }
+  }
+
   claim never panics
 
   horses = parade.horses
+  choices = palettes(peak(horses).crowd)
   var best = paint_afresh(parade)
-  for palette in palettes(peak(horses).crowd) {
+  prove variety(best) <= peak(horses).crowd
+  for at, palette in choices {
+    invariant is_proper(horses, best) and variety(best) <= peak(horses).crowd
+    invariant every tried in choices[..at] {
+      every rival: List<Pattern> {
+        if is_painted_from(horses, tried, rival) { changes(horses, best) <= changes(horses, rival) }
+      }
+    }
+
     painting = closest_painting(horses, palette) else continue
+    prove variety(painting) <= variety(palette)
     if changes(horses, painting) < changes(horses, best) { best = painting }
   }
 
@@ -144,6 +160,23 @@ pub proof fn hindsight_uses_the_fewest(parade: Parade, rival: [Pattern]) {
 
   a_crowd_needs_as_many_patterns(parade.horses, rival, peak(parade.horses).minute)
   a_crowd_needs_as_many_patterns(parade.horses, repaint(parade), peak(parade.horses).minute)
+}
+
+// No proper painting in as few patterns as hindsight's changes fewer of the painter's coats.
+pub proof fn hindsight_changes_the_fewest(parade: Parade, rival: [Pattern]) {
+  require is_proper(parade.horses, rival), variety(rival) <= variety(repaint(parade))
+  claim changes(parade.horses, repaint(parade)) <= changes(parade.horses, rival)
+
+  hindsight_uses_the_fewest(parade, rival)
+}
+
+// A painter who opened no more patterns than were needed isn't corrected at all.
+pub proof fn good_coats_are_left_alone(parade: Parade) {
+  require parade.patterns_used() <= variety(repaint(parade))
+  claim every i, horse in parade.horses { repaint(parade)[i] == horse.pattern }
+
+  hindsight_changes_the_fewest(parade, parade.painting())
+  prove changes(parade.horses, parade.painting()) == 0
 }
 
 proof fn a_crowd_needs_as_many_patterns(horses: [Horse], painting: [Pattern], minute: Int) {

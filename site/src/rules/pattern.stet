@@ -17,10 +17,37 @@ expect variety([:moons, :dapple, :moons]) == 2
 
 // Every way to choose this many of the seven patterns. Each bit of a number stands for one.
 pub fn palettes(size: Int) -> List<List<Pattern>> {
-  List.filled_by(128, chosen_by).filter(palette => palette.size == size)
+  claim every palette in result { variety(palette) == size }
+  claim every painting: List<Pattern> {
+    if variety(painting) == size {
+      any palette in result {
+        every pattern in painting { palette.has(pattern) }
+      }
+    }
+  }
+
+  claim never panics
+
+  all = List.filled_by(128, chosen_by)
+  prove every painting: List<Pattern> {
+    variety(all[bits_of(painting)]) == variety(painting)
+      and every pattern in painting { all[bits_of(painting)].has(pattern) }
+  }
+
+  all.filter(palette => palette.size == size)
+}
+
+spec fn bits_of(painting: [Pattern]) -> Int {
+  claim 0 <= result < 128
+  claim every pattern: Pattern { painting.has(pattern) == ((result >> Int(pattern)) & 1 == 1) }
+
+  Pattern.all.sum(pattern => if painting.has(pattern) { 1 << Int(pattern) } else { 0 })
 }
 
 fn chosen_by(bits: Int) -> List<Pattern> {
+  claim result.size == variety(result)
+  claim every pattern: Pattern { result.has(pattern) == ((bits >> Int(pattern)) & 1 == 1) }
+
   Pattern.all.filter(pattern => (bits >> Int(pattern)) & 1 == 1)
 }
 

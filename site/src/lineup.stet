@@ -1,5 +1,6 @@
 // The horses as the page shows them, with their names.
 import ./game { Game, full_stable }
+import ./rules/closest { changes }
 import ./rules/hindsight { hindsight_uses_the_fewest, is_proper, repaint }
 import ./rules/parade { Parade }
 import ./rules/pattern { Pattern, variety }
@@ -142,4 +143,25 @@ pub proof fn the_fewest_are_shown(game: Game, rival: [Pattern]) {
     <= variety(rival)
 
   hindsight_uses_the_fewest(game.parade, rival)
+}
+
+// A horse that ends up in the painter's coat is shown just as it was painted, all through the
+// repainting. So it's never washed, and has no outline. Any other has one, in its old row.
+pub proof fn only_changes_are_washed(parade: Parade, until: Int, number: Int) {
+  require 0 <= number < parade.horses.size
+
+  spec painted = as_painted(parade)[number]
+  spec shown = repainted(parade, until: until)[number]
+  claim if repainted(parade)[number].coat == painted.coat {
+    shown == painted
+  } else {
+    shown.former == painted.coat
+  }
+}
+
+// The finale's count is the number of horses whose coats differ between the two paintings on show.
+pub proof fn the_count_is_of_what_differs(game: Game, before: [Performer], after: [Performer]) {
+  require game.is_over(), before == on_show(game, none), after == on_show(game, show_minutes)
+  claim changes(game.parade.horses, repaint(game.parade))
+    == range_list(0, after.size).count(i => after[i].coat != before[i].coat)
 }

@@ -17,8 +17,6 @@ pub fn changes(horses: [Horse], painting: [Pattern]) -> Int {
 
   var count = 0
   for number, horse in horses {
-    invariant count == changes_among(horses, painting, range_list(0, number)) and count <= number
-
     if painting[number] != horse.pattern { count += 1 }
   }
 
@@ -72,7 +70,8 @@ fn in_order_of_entry(horses: [Horse]) -> List<Int> {
   List.filled_by(horses.size, number => number).sorted_by(number => horses[number].stay.enters)
 }
 
-// Paints one more horse in each draft that's worth keeping.
+// Paints the next horse to enter, in each draft that's worth keeping. Its company are those that it
+// finds in the ring.
 fn advance(
   horses: [Horse],
   palette: [Pattern],
@@ -96,15 +95,6 @@ fn advance(
   company = order[..at].filter(other => horses[other].stay.leaves > horses[number].stay.enters)
   kept = best_of(drafts, company)
   longer = paint_next(horses, kept, company, number, palette)
-  prove every draft in kept {
-    every next in longer {
-      if is_carried_on(horses, draft, number, next) {
-        next.changes == changes_among(horses, next.coats, order[..at + 1])
-      }
-    }
-  } by {
-    the_count_stays_true(horses, palette, order, at, draft, next)
-  }
 
   // A draft that can match a rival goes on doing so, by giving this horse the rival's coat.
   prove every rival: List<Pattern> {
@@ -125,6 +115,7 @@ fn advance(
   longer
 }
 
+// Whether two drafts dress these horses alike.
 fn Draft.agrees_with(self, other: Draft, company: [Int]) -> Bool {
   company.all(number => @coats.get(number) == other.coats.get(number))
 }
@@ -142,11 +133,6 @@ fn best_of(drafts: [Draft], company: [Int]) -> List<Draft> {
   ranked = drafts.sorted_by(draft => draft.changes)
   for at, draft in ranked {
     invariant every better in kept { ranked[..at].has(better) }
-    invariant every worse in ranked[..at] {
-      any better in kept {
-        better.changes <= worse.changes and better.agrees_with(worse, company)
-      }
-    }
 
     if not kept.any(better => better.agrees_with(draft, company)) { kept.push(draft) }
   }

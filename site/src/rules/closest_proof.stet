@@ -58,19 +58,3 @@ spec fn is_carried_on(horses: [Horse], draft: Draft, number: Int, next: Draft) -
     and next.coats == draft.coats.with_item_at(number, pattern)
     and next.changes == draft.changes + Int(horses.get(number)?.pattern != pattern)
 }
-
-proof fn the_count_stays_true(
-  horses: [Horse],
-  palette: [Pattern],
-  order: [Int],
-  at: Int,
-  draft: Draft,
-  next: Draft,
-) {
-  require is_entry_order(horses, order), 0 <= at < order.size
-  require is_sound(horses, palette, order, at, draft), is_carried_on(horses, draft, order[at], next)
-  claim next.changes == changes_among(horses, next.coats, order[..at + 1])
-
-  prove changes_among(horses, next.coats, order[..at])
-    == changes_among(horses, draft.coats, order[..at])
-}

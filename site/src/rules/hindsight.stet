@@ -7,7 +7,7 @@
 // closer to the painter's.
 import ./closest { changes, closest_painting, is_painted_from }
 import ./parade { Horse, Parade }
-import ./pattern { Pattern, palettes, variety }
+import ./pattern { Pattern, a_palette_limits_variety, palettes, variety }
 import ./stay { show_minutes }
 
 // Whether a painting gives every horse a pattern that none of the horses it meets has.
@@ -61,7 +61,7 @@ pub fn repaint(parade: Parade) -> List<Pattern> {
     }
 
     painting = closest_painting(horses, palette) else continue
-    prove variety(painting) <= variety(palette)
+    proof a_palette_limits_variety(palette, painting)
     if changes(horses, painting) < changes(horses, best) { best = painting }
   }
 

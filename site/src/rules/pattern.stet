@@ -51,4 +51,9 @@ fn chosen_by(bits: Int) -> List<Pattern> {
   Pattern.all.filter(pattern => (bits >> Int(pattern)) & 1 == 1)
 }
 
+pub proof fn a_palette_limits_variety(palette: [Pattern], painting: [Pattern]) {
+  require every pattern in painting { palette.has(pattern) }
+  claim variety(painting) <= variety(palette)
+}
+
 expect [0, 1, 2, 3].map(size => Set.of(palettes(size)).size) == [1, 7, 21, 35]

@@ -59,3 +59,56 @@ pixels wide. Three bugs turned up, and none is in the rules of play, hindsight o
   reports. The number pad and shifted digits paint as they should.
 
 I tried no real phone, and no other browser.
+
+## 2027-01-08, a second look, of 7a6f28c
+
+The code is the same as in the review above, whose findings I didn't try again. I played the built
+page in headless Chromium, and looked at what can really be seen in the finale, the slider, dialogs,
+several tabs, high contrast and a slow processor. One bug turned up, and it's in the drawing.
+
+### The bug
+
+1. **A changed horse's outline is hidden when another horse is repainted into its old place.** The
+   chart then shows fewer changes than the finale counts.
+   - Input: with two players, paint 0 to 20 Stars, 2 to 5 Dapple, 7 to 10 Leopard, 12 to 15 Leopard,
+     16 to 19 Leopard, 22 to 26 Dapple and 28 to 32 Dapple. End the parade, and wait.
+   - Right answer: two outlines, Apple's in the Stars row and Biscuit's in the Dapple row. README.md
+     says that a horse whose coat changes "leaves an outline in its old row". The ticket asked for
+     that so that a painter can tell which horses mattered.
+   - What it did: it says "2 coats had to change", and only Apple's outline can be seen. Apple's bar
+     covers all of Biscuit's, so Biscuit looks just like the three Leopards that kept their coats.
+   - It's common. Against The Great Trotter, take the topmost pot that fits each time: the finale says
+     "24 coats had to change", and shows 8 outlines. I played 21 games as the painter. Coats changed in
+     17, and in 14 of those an outline was wholly covered. The covered ones are in the document, so
+     counting elements doesn't show this.
+
+### For the owner to decide
+
+- **A scroll that begins on the slider changes the sketch.** On a phone of 390 by 660, open Meet them
+  all and sketch 8 to 15, which wins. Put a finger on the Leaves rail under minute 12, and swipe
+  straight up. The page scrolls, and the sketch is now 8 to 12. The prompt shows that, but a player who
+  goes on to press Send in fails the puzzle. The same swipe on the chart leaves the sketch alone.
+- **A click while the page is painting sends no horse, and the next click drops it.** Against Dot,
+  click minutes 0, 2, 4 and 6, half a second apart, for the help's "four short horses". Only 0 to 1
+  and 4 to 5 are sent. The second is gone without a word, and the fourth is left as a sketch. At 0.7
+  seconds apart, all four are sent.
+- **With forced colors, as in Windows' high contrast, the chart doesn't show where the ring is full.**
+  In Meet them all, drag from 4 to 15. The page says "Keep out of the red", but nothing is red, and
+  the "In the ring" row is empty. The marks on the horses that a stay meets, and on the one that's
+  blamed, are gone too. The words still give the minute and name the blamed horse.
+
+### What held
+
+- **Random play:** about 12,000 drags, presses and keys, by mouse and by touch, over about 500
+  finished games and puzzles. They included second fingers, canceled touches, and keys and resizes in
+  the middle of a drag. Nothing panicked, no coats clashed, the ring never held four, and no painted
+  horse changed during play.
+- **Stars in several tabs:** two won at nearly the same moment were both kept, and showed in a third
+  tab. A tab that came back by Back lost none that was won meanwhile. A later silver left a gold
+  alone. With storage refused, the page plays on and says that it couldn't save.
+- **Dialogs:** the keys for pots do nothing behind either dialog, and nor does a press on the chart.
+  Enter held on New game doesn't leave the parade. Ctrl, Alt or Meta with a digit paints nothing.
+- **A processor slowed six times:** following Suggest solved all twelve puzzles, and the page never
+  stalled for as long as 0.2 seconds. The help's recipe for all seven works against Dot, in 36 horses.
+
+I tried no real phone, no screen reader and no other browser. Touch and forced colors were emulated.

@@ -1,0 +1,42 @@
+#!/usr/bin/env -S python3 -B
+"""A prize that has been on show for a second outlasts a browser that's killed."""
+import time
+
+from support.chromium import open_page
+from support.steps import TO_PUZZLES, expect, open_puzzle, play_topmost_pots, send
+
+
+def prizes(page):
+    """Looks at the opening screen for a second, and reads each ribbon and then each star."""
+    time.sleep(1)
+    best = "[it.ariaLabel.replace('Play against ', ''), it.title.replace('Your best: ', '')]"
+    ribbons = page.each(".opponent[title]", best)
+    page.click(TO_PUZZLES)
+    stars = page.each(".puzzle[title]", best)
+    page.click("New game")
+    return dict(ribbons + stars)
+
+
+def expect_after_a_kill(page, wanted):
+    page.kill()
+    page.start()
+
+    # What a crash took comes back a moment after the page opens, and later on a busy machine.
+    for _ in range(10):
+        found = prizes(page)
+        if found == wanted:
+            break
+    expect(found, wanted, "the prizes after a kill")
+
+
+# Case 1 of the ticket "A lost ribbon, and four faults in the chart".
+with open_page() as page:
+    open_puzzle(page, "Meet them all")
+    send(page, 8, 15)
+    page.wait_for(".award")
+    page.click("Puzzles")
+    page.click("New game")
+    play_topmost_pots(page, "The Great Trotter")
+    expect(page.texts(".award"), ["Gold ribbon!"], "the award")
+    time.sleep(1)
+    expect_after_a_kill(page, {"The Great Trotter": "Gold", "Meet them all": "Gold"})

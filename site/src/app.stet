@@ -1,3 +1,4 @@
+import storage
 import widgets/dialog
 import widgets/shortcuts
 import ./art/coats { CoatTiles }
@@ -49,6 +50,9 @@ claim never uses Storage.set except [
 
 claim never uses Shelf.new except [backstage.saved_shelf]
 claim never uses StarChart.new except [backstage.saved_stars]
+
+// Every slot is in the one area that outlasts a browser that's killed.
+claim before storage.slot(area: area) { area == :unsent }
 
 const pot_keys: List<shortcuts.Command<Pattern>> = Pattern.all.map(pattern => {
   shortcuts.Command { id: pattern, label: pattern.label, keys: "{Int(pattern) + 1}" }

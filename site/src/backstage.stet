@@ -1,4 +1,5 @@
 // What the page does by itself in a game: it makes its own moves, and keeps the ribbons and stars.
+import json
 import storage
 import ./game { Game }
 import ./ribbons { Shelf, prize }
@@ -9,10 +10,10 @@ import ./stars { StarChart, star_won }
 const painter_pause = 600ms
 const ringmaster_pause = 750ms
 
-live saved_shelf = storage.slot("ribbons", Shelf())
+// In this area a prize outlasts even a browser that's killed just after it's won.
+live saved_shelf = storage.slot("ribbons", Shelf(), area: :unsent)
 pub live shelf = @saved_shelf.value
 
-// In this area a star outlasts even a browser that's killed just after it's won.
 live saved_stars = storage.slot("stars", StarChart(), area: :unsent)
 pub live star_chart = @saved_stars.value
 
@@ -33,8 +34,20 @@ task award_prize {
   pin_star(show.game)
 }
 
+// Earlier versions of the page kept their ribbons in `:local`, and a tab that's still running one
+// may add more. They're only read from there, and copied to the shelf.
+fn earlier_shelf() -> Shelf? { json.try_decode<Shelf>(try Storage.get(:local, "ribbons")) }
+
+task shelve_earlier_ribbons {
+  shelve(show.game)
+}
+
+live other_tabs = storage.watch("ribbons", on.outside_change: shelve(show.game))
+
 // These two are the only code that may write to the browser's storage, by a claim in app.stet.
 fn shelve(game: Game) {
+  if earlier_shelf() is some(earlier) { @saved_shelf.change(it => it.take_in(earlier)) }
+
   won = prize(game) else return
   cast = game.cast
   @saved_shelf.change(it => it.add(cast, won))

@@ -96,6 +96,20 @@ pub fn Shelf.add(edit self, cast: Cast, won: Ribbon) {
   @best[opponent(cast)] = won
 }
 
+// Keeps the better ribbon against each opponent, from either shelf.
+pub fn Shelf.take_in(edit self, other: Shelf) {
+  claim every name: Text {
+    held = [old @best.get(name), other.best.get(name)]
+    @best.get(name)
+      == best_of(held.has(some(:gold)), held.has(some(:silver)), held.has(some(:bronze)))
+  }
+
+  for name, ribbon in other.best {
+    if @best.get(name) is some(kept) and Int(kept) <= Int(ribbon) { continue }
+    @best[name] = ribbon
+  }
+}
+
 // No two opponents share a place on the shelf.
 pub proof fn opponents_are_told_apart(a: Cast, b: Cast) {
   require goal(a, :gold) is not none, goal(b, :gold) is not none

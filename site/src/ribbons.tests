@@ -1,5 +1,5 @@
 import test_tabs { BrowserTab, css, open_tab, wait }
-import ./steps { open_game, prompt, send, tally }
+import ./steps { open_game, prompt, send, tally, to_puzzles }
 
 with test_tabs
 
@@ -79,6 +79,57 @@ test "a lesser ribbon doesn't replace a saved one, and a better one does" {
     == ["Your best: {kept}", "Your best: Bronze", none]
 }
 
+// A browser in which an earlier version of the page has saved a ribbon and a star.
+fn earlier_profile() -> BrowserTab {
+  tab = open_tab("/")
+  tab.store(:local, "ribbons", `{"best":{"carefree":"silver"}}`, is_heard: false)
+  tab.store(:unsent, "stars", `{"best":{"meet":"gold"}}`)
+  tab
+}
+
+test "an earlier page's prizes are on show, even if nothing more can be saved" {
+  tab = earlier_profile()
+  tab.set_storage_full(each(false, true))
+  tab.reload()
+  expect best_against(tab, "Bertie") == "Your best: Silver"
+  tab.click(to_puzzles)
+  expect tab.attribute("Meet them all", "title") == "Your best: Gold"
+}
+
+test "case 2: an earlier page's silver outlasts a bronze, and gives way to a gold" {
+  set_time_limit(2m)
+  (opened, award, kept) = each((5, "Bronze", "Silver"), (0, "Gold", "Gold"))
+  tab = earlier_profile()
+  tab.reload()
+  tab.click("Play against Bertie")
+  loop {
+    for key in 1..=opened {
+      wait(800ms)
+      tab.press("{key}")
+    }
+
+    // Bertie's horses come at random, so the ribbon may take a few games.
+    paint_all(tab, ["1", "2", "3", "4", "5", "6", "7"])
+    if tab.is_visible("{award} ribbon!") { break }
+    tab.click("Play again")
+  }
+
+  tab.reload()
+  expect best_against(tab, "Bertie") == "Your best: {kept}"
+}
+
+test "a ribbon that an earlier page wins in another tab joins the shelf, and spoils none there" {
+  tab = open_tab("/")
+  tab.store(:unsent, "ribbons", `{"best":{"grand":"gold","sly":"bronze"}}`)
+  tab.store(:local, "ribbons", `{"best":{"grand":"bronze","sly":"silver","hasty":"bronze"}}`)
+
+  // This is what a killed browser may do to that tab's save.
+  tab.store(:local, "ribbons", none)
+  tab.reload()
+  expect ["The Great Trotter", "Madame Vex", "Dot", "Pip"].map(name => best_against(tab, name))
+    == ["Your best: Gold", "Your best: Silver", "Your best: Bronze", none]
+}
+
 test "a parade that's left unfinished wins nothing, however well it was going" {
   tab = open_game("Play against Bertie")
   wait(800ms)
@@ -87,7 +138,7 @@ test "a parade that's left unfinished wins nothing, however well it was going" {
   tab.click("New game")
   tab.click("Leave")
   wait(30s)
-  expect best_against(tab, "Bertie") is none and tab.stored(:local, "ribbons") is none
+  expect best_against(tab, "Bertie") is none and tab.stored(:unsent, "ribbons") is none
 }
 
 test "two tabs that finish together both keep their ribbons" {

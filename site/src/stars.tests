@@ -110,5 +110,5 @@ test "following Suggest on the page wins all twelve stars, and no ribbon" {
   }
 
   expect stars_after_reload(tab) == puzzles.map(puzzle => "{puzzle.title}: Silver")
-  expect tab.stored(:local, "ribbons") is none
+  expect tab.stored(:unsent, "ribbons") is none
 }

@@ -1,5 +1,5 @@
 import test_tabs { BrowserTab, css, wait }
-import ./steps { bars, open_game, open_puzzle, paint, prompt, ring, send, tally }
+import ./steps { bars, open_game, open_puzzle, paint, prompt, ring, send, shown_as_changed, tally }
 
 with test_tabs
 
@@ -272,4 +272,20 @@ test "a puzzle that's given up rests as painted, unless Replay is pressed before
 
   wait(15s)
   expect painting_on_show(tab) == [if pause is none { "As painted" } else { "With hindsight" }]
+}
+
+// The cases from here on are those of the ticket "A lost ribbon, and four faults in the chart".
+
+test "case 3: a changed horse's own bar shows that, though another bar covers its outline" {
+  tab = painted_by_hand([
+    (0, 20, "Stars"), (2, 5, "Dapple"), (7, 10, "Leopard"), (12, 15, "Leopard"),
+    (16, 19, "Leopard"), (22, 26, "Dapple"), (28, 32, "Dapple"),
+  ])
+  tab.click("End parade")
+  wait(15s)
+  expect prompt(tab)[2] == "2 coats had to change."
+  expect bars(tab)[..2] == ["Apple, 0 to 20, Dapple", "Biscuit, 2 to 5, Leopard"]
+  expect shown_as_changed(tab) == ["Apple", "Biscuit"] and tab.count(css(".trace")) == 2
+  tab.click("As painted")
+  expect shown_as_changed(tab) == []
 }

@@ -8,6 +8,16 @@ pub fn bars(tab: BrowserTab) -> List<Text> {
   })
 }
 
+// The names of the horses whose own bars show that their coats changed.
+pub fn shown_as_changed(tab: BrowserTab) -> List<Text> {
+  var names = List<Text>()
+  for i, title in bars(tab) {
+    if tab.is_visible(css(".bar:nth-child({i + 1}) .changed")) { names.push(title.cut(',').0) }
+  }
+
+  names
+}
+
 pub fn ring(tab: BrowserTab) -> Text { tab.attribute(css(".ring"), "aria-label") else "" }
 
 // The prompt's heading and the line below it.

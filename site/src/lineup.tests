@@ -2,7 +2,7 @@
 // and judge them by the rules alone.
 import random
 import test_tabs { BrowserTab, css, wait }
-import ./steps { bars, open_game, prompt, send, tally }
+import ./steps { bars, open_game, prompt, send, shown_as_changed, tally }
 
 with test_tabs
 
@@ -43,10 +43,28 @@ fn expect_a_fair_parade(tab: BrowserTab, horses: [Drawn]) {
 
 fn coats_among(horses: [Drawn]) -> Int { Set.of(horses.map(horse => horse.coat)).size }
 
+// A bar shows as changed just while it wears a coat that isn't the painter's.
+fn expect_changes_to_show(tab: BrowserTab, painted: [Drawn]) {
+  var recoated = List<Text>()
+  for i, title in bars(tab) {
+    if not ["unpainted", painted[i].coat].any(coat => title.lower_ascii().ends_with(coat)) {
+      recoated.push(name_of(i))
+    }
+  }
+
+  expect shown_as_changed(tab) == recoated
+}
+
 // Lets the finale run by itself, judges both paintings, and returns the one that the painter made.
 fn judge_finale(tab: BrowserTab) -> List<Drawn> {
   painted = chart(tab)
-  wait(25s)
+  for _ in 0..5 {
+    expect_changes_to_show(tab, painted)
+    wait(2500ms)
+  }
+
+  wait(12500ms)
+  expect_changes_to_show(tab, painted)
   hindsight = chart(tab)
   expect hindsight.map(horse => (horse.enters, horse.leaves))
     == painted.map(horse => (horse.enters, horse.leaves))
@@ -74,7 +92,7 @@ fn judge_finale(tab: BrowserTab) -> List<Drawn> {
 
   expect_a_fair_parade(tab, hindsight)
   tab.click("As painted")
-  expect chart(tab) == painted
+  expect chart(tab) == painted and shown_as_changed(tab) == []
   expect_a_fair_parade(tab, painted)
   painted
 }

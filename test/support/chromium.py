@@ -11,6 +11,7 @@ import signal
 import tempfile
 import threading
 import time
+import types
 
 
 class QuietHandler(http.server.SimpleHTTPRequestHandler):
@@ -137,6 +138,27 @@ class Page:
 
     def texts(self, selector):
         return self.each(selector, "it.innerText")
+
+    def boxes(self, selector):
+        found = self.each(selector, "it.getBoundingClientRect().toJSON()")
+        return [types.SimpleNamespace(**box) for box in found]
+
+    def settle(self):
+        """Waits until nothing in the chart is sliding or fading."""
+        is_moving = "it.getAnimations({ subtree: true }).length > 0"
+        assert becomes_true(lambda: not any(self.each(".board", is_moving))), "it never settled"
+
+    def colors_at(self, points):
+        """Takes a picture of the window, and reads the red, green and blue at each point."""
+        picture = self.call("Page.captureScreenshot")["data"]
+        return self.run(f"""(async () => {{
+            const bytes = Uint8Array.from(atob("{picture}"), letter => letter.charCodeAt(0))
+            const picture = await createImageBitmap(new Blob([bytes]))
+            const canvas = new OffscreenCanvas(picture.width, picture.height).getContext("2d")
+            canvas.drawImage(picture, 0, 0)
+            return {json.dumps(points)}
+                .map(([x, y]) => [...canvas.getImageData(x, y, 1, 1).data.slice(0, 3)])
+        }})()""")
 
 
 def becomes_true(condition, seconds=20):

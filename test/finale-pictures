@@ -1,0 +1,20 @@
+#!/usr/bin/env -S python3 -B
+"""At any width, the horses that can be seen to have changed are those whose coats differ."""
+from support.chart import horses, seen_as_changed
+from support.chromium import open_page
+from support.steps import expect, play_topmost_pots
+
+# This is case 4 of the ticket "A lost ribbon, and four faults in the chart", at more widths.
+with open_page() as page:
+    play_topmost_pots(page, "The Great Trotter")
+    expect(page.texts(".words p")[1], "24 coats had to change.", "the count")
+    for width in [320, 390, 639, 640, 768, 899, 900, 1024, 1280]:
+        page.resize(width, 1000)
+        page.click("As painted")
+        painted = horses(page)
+        expect(seen_as_changed(page), [], f"changed, as painted, at {width}")
+
+        page.click("With hindsight")
+        changed = [after[0] for before, after in zip(painted, horses(page)) if before != after]
+        expect((len(changed), len(painted)), (24, 36), "the coats that differ")
+        expect(seen_as_changed(page), changed, f"changed, with hindsight, at {width}")

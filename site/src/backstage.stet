@@ -38,9 +38,7 @@ task award_prize {
 // may add more. They're only read from there, and copied to the shelf.
 fn earlier_shelf() -> Shelf? { json.try_decode<Shelf>(try Storage.get(:local, "ribbons")) }
 
-task shelve_earlier_ribbons {
-  shelve(show.game)
-}
+task shelve_earlier_ribbons { shelve(show.game) }
 
 live other_tabs = storage.watch("ribbons", on.outside_change: shelve(show.game))
 

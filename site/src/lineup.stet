@@ -31,6 +31,9 @@ pub data Performer { key number: Int, stay: Stay, coat: Pattern?, former: Patter
 
 pub fn Performer.name(self) -> Text { name_of(@number) }
 
+// Whether hindsight has already given it a coat other than the painter's.
+pub fn Performer.has_new_coat(self) -> Bool { @former is not none and @coat is not none }
+
 pub fn as_painted(parade: Parade) -> List<Performer> {
   claim result.size == parade.horses.size + Int(parade.waiting is not none)
   claim every number, horse in parade.horses {
@@ -159,9 +162,24 @@ pub proof fn only_changes_are_washed(parade: Parade, until: Int, number: Int) {
   }
 }
 
+// Whatever is on show, a horse is marked as changed just while it wears a coat other than the one
+// that the painter gave it. So none is during play, or as painted.
+pub proof fn only_new_coats_are_marked(game: Game, until: Int?, number: Int) {
+  require 0 <= number < on_show(game, until).size
+
+  spec shown = on_show(game, until)[number]
+  claim shown.has_new_coat()
+    == (shown.coat is some(coat) and coat != game.parade.horses[number].pattern)
+  claim if not game.is_over() or until is none { not shown.has_new_coat() }
+}
+
 // The finale's count is the number of horses whose coats differ between the two paintings on show.
 pub proof fn the_count_is_of_what_differs(game: Game, before: [Performer], after: [Performer]) {
   require game.is_over(), before == on_show(game, none), after == on_show(game, show_minutes)
   claim changes(game.parade.horses, repaint(game.parade))
     == range_list(0, after.size).count(i => after[i].coat != before[i].coat)
+
+  // It's also the number that are marked as changed.
+  claim changes(game.parade.horses, repaint(game.parade))
+    == range_list(0, after.size).count(i => after[i].has_new_coat())
 }

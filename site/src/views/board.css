@@ -35,6 +35,7 @@
 
 .track {
   position: relative;
+  isolation: isolate;
   height: calc(var(--rows-top) + 7 * var(--row-height));
   background:
     linear-gradient(90deg, var(--rule) 1px, transparent 0) 0 0 / calc(100% / 12) 100%,

@@ -35,7 +35,7 @@ pub view Help(on.close) {
     <p>
       "The parade ends with the seventh pattern, the last horse or a full ring, or when the "
       "ringmaster says so. Then it's repainted with hindsight, which never takes more than three "
-      "patterns, and changes as few coats as it can."
+      "patterns, and changes as few coats as it can. A peak on top of a bar shows that its coat changed."
     </p>
     <h3>"A first trap"</h3>
     <div class="traps">

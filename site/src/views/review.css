@@ -1,4 +1,6 @@
+/* It passes behind the bars, since it's wide enough to hide a short one's label or peak. */
 .playhead {
+  z-index: -1;
   top: var(--gate-height);
   bottom: 0;
   border: 2px solid #d99a12;

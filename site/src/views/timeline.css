@@ -75,6 +75,18 @@
   box-shadow: 0 0 0 1.5px var(--paper), 0 0 0 4px var(--red);
 }
 
+/* The peak stands in the gap above its bar, and is never wider than the bar. So no other bar
+   covers it, and it leaves the pattern and the label clear. */
+.changed {
+  position: absolute;
+  top: -8px;
+  left: 50%;
+  translate: -50% 0;
+  width: min(20px, 100% + 2px);
+  height: 10px;
+  fill: var(--ink);
+}
+
 .bar.washed {
   z-index: 0;
   opacity: 0.55;

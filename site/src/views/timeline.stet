@@ -50,8 +50,14 @@ pub view Bar(horse: Performer, is_marked: Bool) {
     class.marked={is_marked}
     role="listitem"
     title={describe(horse)}
+    aria-description={if horse.has_new_coat() { "Its coat had to change" } else { none }}
   >
     <Swatch coat={horse.coat}/>
+    if horse.has_new_coat() {
+      <svg class="changed" viewBox="0 0 2 1" preserveAspectRatio="none" aria-hidden="true">
+        <path d="M0 1 1 0 2 1Z"/>
+      </svg>
+    }
     if horse.stay.minutes() >= 3 {
       // The style sheet shows the initial in place of a name that there's no room for.
       <b aria-hidden="true">{horse.name()}</b>

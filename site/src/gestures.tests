@@ -7,11 +7,13 @@ with test_tabs
 
 type Screen =
   | programme
+  | unsketched
   | sketching
   | painting
   | two_players
   | last_horse
   | repainting
+  | resting
   | rules
   | question
   | puzzle_list
@@ -64,8 +66,13 @@ fn reach(tab: BrowserTab, screen: Screen) {
   }
 
   match screen {
+    :unsketched => {}
     :sketching => tab.type("Leaves", "12")
     :repainting => tab.click("End parade")
+    :resting => {
+      tab.click("End parade")
+      tab.click("With hindsight")
+    }
     :rules => tab.click("How to play")
     else => tab.click("New game")
   }
@@ -108,6 +115,48 @@ test "a finger that scrolls the page over the chart changes nothing" {
   tab.finger_move(css(".track"), 200.0, 20.0)
   tab.finger_up()
   expect tab.screen() == before
+}
+
+// The handles are 17 and 101 pixels along. A browser may both scroll and slide for a slanting
+// swipe.
+test "a scroll that begins anywhere on the chart or its sliders changes nothing" {
+  set_time_limit(4m)
+  screen = each(Screen.sketching, Screen.unsketched, Screen.repainting, Screen.resting)
+  tab = open_tab("/")
+  tab.resize(390, 660)
+  reach(tab, screen)
+  before = tab.screen()
+  sliders = css(".handles, .scrubber")
+  height = tab.bounding_box(sliders).height
+  for (target, y) in [(css(".track"), 200.0), (sliders, height / 4.0), (sliders, height * 0.75)] {
+    for x in [17.0, 50.0, 101.0, 190.0] {
+      for (across, down) in [(0.0, -96.0), (0.0, 24.0), (40.0, -96.0), (96.0, -96.0)] {
+        tab.finger_down(target, x, y)
+        tab.finger_move(target, x + across, y + down)
+        tab.finger_up()
+        expect tab.screen() == before
+      }
+    }
+  }
+}
+
+test "a second finger that joins a scroll, or begins one with the first, changes nothing" {
+  set_time_limit(2m)
+  tab = open_tab("/")
+  tab.resize(390, 900)
+  reach(tab, :sketching)
+  before = tab.screen()
+  places = [(".track", 250.0, 200.0), (".handles", 45.0, 11.0), (".handles", 200.0, 33.0)]
+  is_scrolling = each(false, true)
+  for (first, x, y) in places {
+    for second in places.filter(place => place.1 != x) {
+      tab.finger_down(css(first), x, y)
+      if is_scrolling { tab.finger_move(css(first), x, y - 60.0) }
+      tab.finger_down(css(second.0), second.1, second.2, finger: 2)
+      tab.cancel_touch()
+      expect tab.screen() == before
+    }
+  }
 }
 
 test "a key that's held down on any control does no more than its first press did" {

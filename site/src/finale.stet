@@ -81,3 +81,13 @@ pub fn look_at(minute: Int) {
   compare(@phase != :as_painted)
   @playhead = minute
 }
+
+pub type Snapshot { phase: Phase, playhead: Int }
+pub live snapshot = Snapshot { phase: @phase, playhead: @playhead }
+
+// Takes back a look at another minute. A finale that's still running by itself has had none.
+pub fn restore(before: Snapshot) {
+  if @phase is :curtain | :repainting { return }
+  @phase = before.phase
+  @playhead = before.playhead
+}

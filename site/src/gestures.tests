@@ -117,8 +117,7 @@ test "a finger that scrolls the page over the chart changes nothing" {
   expect tab.screen() == before
 }
 
-// The handles are 17 and 101 pixels along. A browser may both scroll and slide for a slanting
-// swipe.
+// The sketch's handles are 17 and 101 pixels along.
 test "a scroll that begins anywhere on the chart or its sliders changes nothing" {
   set_time_limit(4m)
   screen = each(Screen.sketching, Screen.unsketched, Screen.repainting, Screen.resting)
@@ -128,9 +127,9 @@ test "a scroll that begins anywhere on the chart or its sliders changes nothing"
   before = tab.screen()
   sliders = css(".handles, .scrubber")
   height = tab.bounding_box(sliders).height
-  for (target, y) in [(css(".track"), 200.0), (sliders, height / 4.0), (sliders, height * 0.75)] {
+  for (target, y) in [(css(".track"), 200.0), (sliders, height * 0.3), (sliders, height * 0.7)] {
     for x in [17.0, 50.0, 101.0, 190.0] {
-      for (across, down) in [(0.0, -96.0), (0.0, 24.0), (40.0, -96.0), (96.0, -96.0)] {
+      for (across, down) in [(0.0, -96.0), (0.0, 24.0), (40.0, -96.0), (90.0, -96.0)] {
         tab.finger_down(target, x, y)
         tab.finger_move(target, x + across, y + down)
         tab.finger_up()
@@ -138,6 +137,20 @@ test "a scroll that begins anywhere on the chart or its sliders changes nothing"
       }
     }
   }
+}
+
+// Chromium does both for some swipes of very nearly 45 degrees, depending on how it rounds them.
+test "a slider that goes on moving during a scroll is put back, until the finger lifts" {
+  tab = open_tab("/")
+  tab.resize(390, 660)
+  reach(tab, :sketching)
+  tab.finger_down(css(".handles"), 190.0, 33.0)
+  tab.finger_move(css(".handles"), 190.0, -60.0)
+  tab.type("Leaves", "30")
+  tab.finger_up()
+  expect prompt(tab)[0] == "Biscuit would stay from 2 to 12" and tab.value("Leaves") == "12"
+  tab.type("Leaves", "30")
+  expect prompt(tab)[0] == "Biscuit would stay from 2 to 30"
 }
 
 test "a second finger that joins a scroll, or begins one with the first, changes nothing" {

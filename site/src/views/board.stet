@@ -8,6 +8,7 @@ import ../rules/stay { Stay }
 import ../show
 import ./pots { Offers, Pot }
 import ./review { Review, Scrubber }
+import ./scrolling { ScrollGuard }
 import ./sketch
 import ./timeline { Axis, Bar, Crowds, Span, Trace }
 
@@ -22,7 +23,13 @@ pub view Board() {
       for pattern in Pattern.all { <Pot pattern={pattern}/> }
       if not show.game.is_over() and show.game.cast.person_sends() { <sketch.HandleLabels/> }
     </div>
-    <div>
+    <ScrollGuard
+      state={(sketch.snapshot, finale.snapshot)}
+      on.restore={
+        sketch.restore(value.0)
+        finale.restore(value.1)
+      }
+    >
       <Axis/>
       <Track/>
       if show.game.is_over() {
@@ -30,7 +37,7 @@ pub view Board() {
       } else if show.game.cast.person_sends() {
         <sketch.Handles/>
       }
-    </div>
+    </ScrollGuard>
   </div>
 }
 

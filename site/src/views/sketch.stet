@@ -9,8 +9,11 @@ import ./timeline { Span, minute_under }
 const reach = 40.0
 const opening_marks = Range { low: 3, high: 9 }
 
+// The handles have their places even when no sketch is shown.
+pub type Snapshot { marks: Range, is_shown: Bool }
+
 // A drag that's under way. It remembers the sketch that it replaced, in case it's interrupted.
-data Grip { pointer: Int, anchor: Int, replaced: Stay? }
+data Grip { pointer: Int, anchor: Int, replaced: Snapshot }
 
 var marks = opening_marks
 var is_shown = false
@@ -18,6 +21,9 @@ var grip: Grip? = none
 
 pub live stay = if @is_shown { stay_between(@marks.low, @marks.high) } else { none }
 pub live fits = @stay is some(stay) and show.game.parade.has_room_for(stay)
+
+// What to go back to if a gesture is called off. A drag that's under way doesn't count yet.
+pub live snapshot = @grip?.replaced else Snapshot { marks: @marks, is_shown: @is_shown }
 
 task start_afresh {
   restart on show.round
@@ -34,6 +40,11 @@ fn stay_between(enters: Minute, leaves: Minute) -> Stay? {
 fn draw(next: Stay?) {
   @is_shown = next is not none
   if next is some(drawn) { @marks = Range { low: drawn.enters, high: drawn.leaves } }
+}
+
+pub fn restore(before: Snapshot) {
+  @marks = before.marks
+  @is_shown = before.is_shown
 }
 
 pub fn submit() {
@@ -60,7 +71,7 @@ pub fn rub_out() {
 fn press(pointer: PointerEvent) {
   // A second finger is ignored, but a pointer whose release was never heard may begin again.
   if pointer.button != 0 or (@grip is some(held) and held.pointer != pointer.id) { return }
-  @grip = Grip { pointer: pointer.id, anchor: minute_under(pointer), replaced: @stay }
+  @grip = Grip { pointer: pointer.id, anchor: minute_under(pointer), replaced: @snapshot }
   stretch(pointer)
 }
 
@@ -85,7 +96,7 @@ fn release(pointer: PointerEvent) {
 fn interrupt() {
   held = @grip else return
   @grip = none
-  draw(held.replaced)
+  restore(held.replaced)
 }
 
 // Lies over the whole chart, and takes the drags. It stays while the page is painting, so that

@@ -1,5 +1,5 @@
-import test_tabs { BrowserTab, css }
-import ../steps { open_game, open_puzzle, send }
+import test_tabs { BrowserTab, css, wait }
+import ../steps { open_game, open_puzzle, prompt, send, shown_as_changed }
 
 with test_tabs
 
@@ -27,4 +27,14 @@ test "on a phone of any width, each bar of three minutes or more has one label, 
     label = tab.bounding_box(css(".bar b", text: text))
     expect bar.x <= label.x and label.x + label.width <= bar.x + bar.width
   }
+}
+
+test "on a tablet, a blamed horse of one minute shows its initial, and not as changed" {
+  tab = open_puzzle("Meet them all")
+  tab.resize(1024, 768)
+  send(tab, 20, 21)
+  tab.click("With hindsight")
+  expect prompt(tab)[2] == "No coat had to change." and shown_as_changed(tab) == []
+  expect prompt(tab)[3].starts_with("The win slipped away with Ember.")
+  expect tab.texts(css(".bar.marked b")) == ["E"]
 }

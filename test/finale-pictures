@@ -1,5 +1,6 @@
 #!/usr/bin/env -S python3 -B
-"""At any width, the horses that can be seen to have changed are those whose coats differ."""
+"""At any width, the horses that can be seen to have changed are those whose coats differ. From 640
+pixels up, each has its label too."""
 from support.chart import horses, seen_as_changed
 from support.chromium import open_page
 from support.steps import expect, play_topmost_pots
@@ -18,3 +19,10 @@ with open_page() as page:
         changed = [after[0] for before, after in zip(painted, horses(page)) if before != after]
         expect((len(changed), len(painted)), (24, 36), "the coats that differ")
         expect(seen_as_changed(page), changed, f"changed, with hindsight, at {width}")
+        if width < 640:
+            continue
+
+        labels = [label for label in page.boxes(".bar b") if label.width > 0]
+        expect(len(labels), 36, f"the labels at {width}")
+        for bar, label in zip(page.boxes(".bar"), labels):
+            assert bar.left <= label.left and label.right <= bar.right, f"a label spills at {width}"

@@ -1,4 +1,5 @@
 import test_tabs { BrowserTab, css, wait }
+import ../lineup { name_of }
 import ../steps { open_game, open_puzzle, prompt, send, shown_as_changed }
 
 with test_tabs
@@ -37,4 +38,28 @@ test "on a tablet, a blamed horse of one minute shows its initial, and not as ch
   expect prompt(tab)[2] == "No coat had to change." and shown_as_changed(tab) == []
   expect prompt(tab)[3].starts_with("The win slipped away with Ember.")
   expect tab.texts(css(".bar.marked b")) == ["E"]
+}
+
+// The narrowest charts are at 640 and, since the legend widens there, at 900.
+test "from 640 pixels up, every short bar has its label within it, and an initial hides under half" {
+  set_time_limit(4m)
+  (minutes, horses) = each((1, 40), (2, 40), (3, 36))
+  tab = open_game("Play against Dot")
+  for i in 0..horses { send(tab, i * minutes % 36, i * minutes % 36 + minutes) }
+
+  tab.click("As painted")
+  for width in [640, 667, 680, 720, 768, 820, 899, 900, 960, 1024, 1100, 1280, 1920] {
+    tab.resize(width, 600)
+    wait(1s)
+    shown = labels(tab)
+    expect shown.size == horses
+    boxes = tab.bounding_boxes(css(".bar b"))
+    for i, bar in tab.bounding_boxes(css(".bar")) {
+      label = boxes[i]
+      expect bar.x <= label.x and label.x + label.width <= bar.x + bar.width
+      expect bar.y <= label.y and label.y + label.height <= bar.y + bar.height
+      if shown[i] == name_of(i) { continue }
+      expect shown[i] == initial_of(i) and label.width * label.height < bar.width * bar.height / 2.0
+    }
+  }
 }

@@ -44,7 +44,7 @@
   top: calc(var(--top) + 4px);
   height: calc(var(--row-height) - 8px);
   border: 1.5px solid var(--ink);
-  border-radius: 8px;
+  border-radius: min(8px, 25%) / 8px;
 }
 
 .trace {
@@ -92,9 +92,27 @@
   opacity: 0.55;
 }
 
-/* A label that would hide a short bar's pattern is left off. */
-@container (width < 22px) {
-  .bar b { display: none }
+@container (width < 62px) {
+  .bar .name { padding: 0 1px; font-size: 0.62rem }
+}
+
+@container (width < 47px) {
+  .bar .name { display: none }
+  .bar .stand-in { display: block }
+}
+
+/* On the shortest bars an initial shrinks to fit, and sits below the first row of the pattern. */
+@container (width < 32px) {
+  .bar .initial {
+    position: absolute;
+    bottom: 1px;
+    left: 50%;
+    translate: -50% 0;
+    padding: 0 3cqw;
+    border-radius: 3px;
+    font-size: min(0.7rem, 70cqw);
+    line-height: 1.1;
+  }
 }
 
 @media (width < 640px) {
@@ -102,9 +120,5 @@
   .bar, .trace { border-width: 1px; border-radius: 4px }
   .bar b { padding: 0 2px; font-size: 0.62rem }
   .bar.marked { box-shadow: 0 0 0 1px var(--paper), 0 0 0 3px var(--red) }
-
-  @container (width < 47px) {
-    .bar b { display: none }
-    .bar .stand-in { display: block }
-  }
+  .bar .initial { display: none }
 }

@@ -60,10 +60,10 @@ pub view Bar(horse: Performer, is_marked: Bool) {
     }
     if horse.stay.minutes() >= 3 {
       // The style sheet shows the initial in place of a name that there's no room for.
-      <b aria-hidden="true">{horse.name()}</b>
+      <b class="name" aria-hidden="true">{horse.name()}</b>
       <b class="stand-in" aria-hidden="true">{initial_of(horse.number)}</b>
     } else {
-      <b aria-hidden="true">{initial_of(horse.number)}</b>
+      <b class="initial" aria-hidden="true">{initial_of(horse.number)}</b>
     }
   </Span>
 }

@@ -32,3 +32,18 @@ def seen_as_changed(page):
     page.settle()
     inks = inks_at(page, [(bar.x + bar.width / 2, bar.top - 2) for bar in page.boxes(".bar")])
     return [horse[0] for horse, ink in zip(horses(page), inks) if ink and not is_red(ink)]
+
+
+def seen_as_marked(page):
+    """The horses that have a red line running along just under them."""
+    page.settle()
+    inks = inks_at(page, [(bar.x + bar.width / 3, bar.bottom + 2.5) for bar in page.boxes(".bar")])
+    return [horse[0] for horse, ink in zip(horses(page), inks) if ink and is_red(ink)]
+
+
+def seen_crowds(page):
+    """How many horses the "In the ring" row shows in each minute, and the minutes that are red."""
+    seats = [(seat.x + seat.width / 2, seat.y + seat.height / 2) for seat in page.boxes(".crowd i")]
+    inks = inks_at(page, seats)
+    taken = [[ink for ink in inks[3 * minute:3 * minute + 3] if ink] for minute in range(36)]
+    return list(map(len, taken)), [minute for minute in range(36) if any(map(is_red, taken[minute]))]

@@ -132,6 +132,15 @@ class Page:
         metrics = {"width": width, "height": height, "deviceScaleFactor": 1, "mobile": False}
         self.call("Emulation.setDeviceMetricsOverride", **metrics)
 
+    def force_colors(self, scheme):
+        features = {"forced-colors": "active", "prefers-color-scheme": scheme}
+        listed = [{"name": name, "value": value} for name, value in features.items()]
+        self.call("Emulation.setEmulatedMedia", features=listed)
+
+    def drag(self, start, end):
+        for kind, (x, y) in [("mousePressed", start), ("mouseMoved", end), ("mouseReleased", end)]:
+            self.call("Input.dispatchMouseEvent", type=kind, x=x, y=y, button="left", clickCount=1)
+
     def click(self, label):
         is_named = f"(it.ariaLabel ?? it.textContent) == {json.dumps(label)}"
         assert any(self.each("button", f"{is_named} && !it.click()")), f"no button is {label}"

@@ -1,6 +1,8 @@
 #!/usr/bin/env -S python3 -B
 """With forced colors, light or dark, a picture of the chart still shows all that a player needs."""
-from support.chart import horses, seen_as_marked, seen_crowds
+import random
+
+from support.chart import horses, seen_as_changed, seen_as_marked, seen_crowds
 from support.chromium import open_page
 from support.steps import expect, open_puzzle, send
 
@@ -21,9 +23,41 @@ def meet_them_all(page):
     expect(seen_as_marked(page), ["Ember"], "the blame")
 
 
+def random_parade(page, seed):
+    """Plays both roles at random, and judges a picture at each move by the stays alone."""
+    rng, stays, crowds = random.Random(seed), [], [0] * 36
+    page.click("Two players, one screen")
+    while len(stays) < 10:
+        enters = rng.randrange(36)
+        stay = range(enters, min(enters + rng.randint(1, 12), 36))
+        if any(crowds[minute] == 3 for minute in stay):
+            continue
+
+        met = [horse[0] for horse, other in zip(horses(page), stays) if set(other) & set(stay)]
+        stays.append(stay)
+        crowds = [sum(minute in other for other in stays) for minute in range(36)]
+        full = [minute for minute in range(36) if crowds[minute] == 3]
+        send(page, stay.start, stay.stop)
+        expect(seen_as_marked(page), met, f"the horses that the last of {stays} meets")
+        expect(seen_crowds(page), (crowds, full), f"the crowds of {stays}")
+        page.click(rng.choice(page.each(".pot.offered", "it.ariaLabel")[:2]))
+
+    painted = horses(page)
+    page.click("End parade")
+    page.click("With hindsight")
+    changed = [after[0] for before, after in zip(painted, horses(page)) if before != after]
+    assert full and changed, f"seed {seed} tests too little"
+    expect(seen_as_changed(page), changed, f"the changed horses of {painted}")
+    expect((seen_crowds(page), seen_as_marked(page)), ((crowds, full), []), "the finale")
+
+
 with open_page() as page:
     for scheme in ["light", "dark"]:
         page.force_colors(scheme)
         page.resize(1280, 1000)
         page.load()
         meet_them_all(page)
+        for seed, width in [(1, 1280), (2, 390)]:
+            page.resize(width, 1000)
+            page.load()
+            random_parade(page, seed)

@@ -119,3 +119,12 @@
 
   .legend p { visibility: hidden }
 }
+
+/* Forced colors drop backgrounds and shadows, so the chart's marks opt out and use the person's ink
+   and paper. The page speaks of red and green, so those stay, in shades that suit white or black. */
+@media (forced-colors: active) {
+  .board { --ink: CanvasText; --paper: Canvas; --red: #e8192f; --green: #0b8560 }
+  .band, .sketch, .better { forced-color-adjust: none }
+  .band, .sketch { border-color: var(--ink); background: none }
+  .sketch.crowded { background: repeating-linear-gradient(135deg, var(--red) 0 2px, Canvas 0 10px) }
+}

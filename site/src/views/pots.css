@@ -70,3 +70,9 @@ kbd {
   .preview { border-radius: 4px }
   .preview b { font-size: 0.6rem }
 }
+
+/* Forced colors drop the shadows that point out a suggestion. */
+@media (forced-colors: active) {
+  .pot.advised, .advised .preview { forced-color-adjust: none; color: var(--ink) }
+  kbd { forced-color-adjust: auto }
+}

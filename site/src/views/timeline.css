@@ -122,3 +122,11 @@
   .bar.marked { box-shadow: 0 0 0 1px var(--paper), 0 0 0 3px var(--red) }
   .bar .initial { display: none }
 }
+
+@media (forced-colors: active) {
+  .crowd, .bar { forced-color-adjust: none }
+  .crowd i { background: color-mix(in srgb, var(--ink) 12%, var(--paper)) }
+  .crowd .taken { background: var(--ink) }
+  .crowd.full { background: color-mix(in srgb, var(--red) 25%, transparent) }
+  .bar b { background: var(--paper); color: var(--ink) }
+}

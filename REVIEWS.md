@@ -1,5 +1,8 @@
 # Reviews
 
+The ticket "A lost ribbon, and four faults in the chart" fixed or settled all that the two reviews of
+2027-01-08 found.
+
 ## 2027-01-08, of d284e76
 
 I played the built page in headless Chromium, by mouse, keys and emulated touch, from 320 to 1280

@@ -13,8 +13,9 @@ def open_puzzle(page, title):
 
 
 def send(page, enters, leaves):
+    slide = "it.dispatchEvent(new Event('input', { bubbles: true }))"
     for handle, minute in [("Enters", 0), ("Leaves", leaves), ("Enters", enters)]:
-        slide = "it.dispatchEvent(new Event('input', { bubbles: true }))"
+        # A handle can go all the way to the other only while it has the focus.
         page.each(f"[aria-label={handle}]", "it.focus()")
         page.each(f"[aria-label={handle}]", f"(it.value = {minute}, {slide})")
     page.click("Send in")

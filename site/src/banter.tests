@@ -1,5 +1,5 @@
-import test_tabs { css, wait }
-import ./steps { open_game, send }
+import test_tabs { css }
+import ./steps { open_game, send, wait_for_ringmaster }
 
 with test_tabs
 
@@ -16,12 +16,12 @@ test "a painter grumbles only when a pot has to be opened" {
 test "a ringmaster gloats only over a horse that forces a new pattern" {
   tab = open_game("Play against The Great Trotter")
   for key in ["1", "2", "3"] {
-    wait(1s)
+    wait_for_ringmaster()
     expect not tab.is_visible("Behold! Another pot, please.")
     tab.press(key)
   }
 
-  wait(1s)
+  wait_for_ringmaster()
   expect tab.is_visible("Behold! Another pot, please.")
   expect tab.texts(css(".active b")) == ["You"]
 }

@@ -1,5 +1,8 @@
 import test_tabs { BrowserTab, css, wait }
-import ./steps { bars, open_game, open_puzzle, paint, prompt, ring, send, shown_as_changed, tally }
+import ./steps {
+  bars, open_game, open_puzzle, paint, paint_topmost, prompt, ring, send, shown_as_changed, tally,
+  two_player_parade, wait_for_repainting_to_start,
+}
 
 with test_tabs
 
@@ -134,7 +137,7 @@ test "a press on the chart stops the repainting at that minute, and changes neit
 test "scrolling the page with a finger on the chart doesn't stop the repainting" {
   tab = finished_chain()
   tab.resize(390, 500)
-  wait(2100ms)
+  wait_for_repainting_to_start()
   tab.finger_down(css(".lens"), 20.5, 0.1)
   tab.finger_move(css(".lens"), 20.5, -0.4)
   tab.finger_up()
@@ -144,16 +147,6 @@ test "scrolling the page with a finger on the chart doesn't stop the repainting"
 }
 
 // The numbered cases are those of the ticket "Hindsight should leave good coats alone".
-
-fn painted_by_hand(horses: [(Int, Int, Str)]) -> BrowserTab {
-  tab = open_game("Two players, one screen")
-  for (enters, leaves, pattern) in horses {
-    send(tab, enters, leaves)
-    tab.click(pattern)
-  }
-
-  tab
-}
 
 fn painting_on_show(tab: BrowserTab) -> List<Text> { tab.texts(css("[aria-pressed=true]")) }
 
@@ -168,7 +161,7 @@ fn is_untouched(tab: BrowserTab, coats: [Str]) -> Bool {
 }
 
 test "cases 1 and 2: good coats stay in their own rows, all through a replay" {
-  tab = painted_by_hand([(0, 5, "Moons"), (3, 8, "Hearts"), (6, 10, "Moons")])
+  tab = two_player_parade([(0, 5, "Moons"), (3, 8, "Hearts"), (6, 10, "Moons")])
   tab.click("End parade")
   wait(10s)
   expect painting_on_show(tab) == ["With hindsight"]
@@ -198,7 +191,7 @@ test "case 3: hindsight agrees with Dot, though her first horse isn't the first 
 }
 
 test "case 4: a full ring keeps the last three patterns in the box" {
-  tab = painted_by_hand([(0, 36, "Daisies"), (0, 36, "Harlequin"), (0, 36, "Moons")])
+  tab = two_player_parade([(0, 36, "Daisies"), (0, 36, "Harlequin"), (0, 36, "Moons")])
   expect prompt(tab)[0].starts_with("The ring is full.")
   wait(10s)
   expect painting_on_show(tab) == ["With hindsight"]
@@ -208,8 +201,7 @@ test "case 4: a full ring keeps the last three patterns in the box" {
 test "case 5: Two pots, solved without a slip, keeps all five coats" {
   tab = open_puzzle("Two pots")
   paint(tab, "Leopard")
-  for key in ["1", "2", "3"] { tab.press(key) }
-
+  paint_topmost(tab)
   expect prompt(tab)[0].starts_with("Puzzle solved!") and tab.is_visible("Gold star!")
   painted = bars(tab)
   wait(15s)
@@ -218,12 +210,12 @@ test "case 5: Two pots, solved without a slip, keeps all five coats" {
 }
 
 test "only the one horse that changes is washed, in the chart and the ring, and leaves an outline" {
-  tab = painted_by_hand([
+  tab = two_player_parade([
     (0, 5, "Moons"), (3, 12, "Hearts"), (9, 15, "Daisies"), (13, 20, "Hearts"), (18, 24, "Moons"),
   ])
   tab.click("End parade")
   expect prompt(tab)[2] == "1 coat had to change." and tab.count(css(".trace")) == 0
-  wait(2100ms)
+  wait_for_repainting_to_start()
   expect tab.texts(css(".bar.washed.row-daisies")) == ["Clover"]
   expect tab.count(css(".bar .coat-blank")) == 1 and tab.count(css(".performer .coat-blank")) == 1
   wait(10s)
@@ -255,8 +247,7 @@ test "a failed painter is left with their own coats and the better one, until th
   expect prompt(tab)[2] == "1 coat had to change." and tab.count(css(".trace")) == 0
   tab.click("Try again")
   paint(tab, "Leopard")
-  for key in ["1", "2", "3"] { tab.press(key) }
-
+  paint_topmost(tab)
   wait(15s)
   expect painting_on_show(tab) == ["With hindsight"]
 }
@@ -277,7 +268,7 @@ test "a puzzle that's given up rests as painted, unless Replay is pressed before
 // The cases from here on are those of the ticket "A lost ribbon, and four faults in the chart".
 
 test "case 3: a changed horse's own bar shows that, though another bar covers its outline" {
-  tab = painted_by_hand([
+  tab = two_player_parade([
     (0, 20, "Stars"), (2, 5, "Dapple"), (7, 10, "Leopard"), (12, 15, "Leopard"),
     (16, 19, "Leopard"), (22, 26, "Dapple"), (28, 32, "Dapple"),
   ])

@@ -1,7 +1,10 @@
 // No move can be taken back, so one gesture must do one thing. These tests find each screen's
 // buttons and fields for themselves, so they also cover any that are added later.
 import test_tabs { BrowserTab, css, open_tab, wait }
-import ./steps { bars, open_game, paint, prompt, send, to_puzzles }
+import ./steps {
+  bars, open_game, open_pots, paint, paint_topmost, prompt, send, to_puzzles, wait_for_either_role,
+  wait_for_repainting_to_start, wait_for_ringmaster,
+}
 
 with test_tabs
 
@@ -29,55 +32,56 @@ const controls = "button:enabled:not(.pot, .puzzle), input, .pad, .lens, .pot:la
 fn reach(tab: BrowserTab, screen: Screen) {
   tab.reload()
   match screen {
-    :programme => return
-    :puzzle_list | :puzzle_sketching | :puzzle_last_horse | :puzzle_over => {
-      tab.click(to_puzzles)
-      if screen == :puzzle_sketching {
-        tab.click("Over the wall")
-        tab.click("Suggest")
-      } else if screen != :puzzle_list {
-        tab.click("Two pots")
-        paint(tab, if screen == :puzzle_over { "Hearts" } else { "Leopard" })
-      }
-
-      wait(600ms)
-      return
+    :programme => {}
+    :unsketched => send_dot_a_horse(tab)
+    :sketching => {
+      send_dot_a_horse(tab)
+      tab.type("Leaves", "12")
+    }
+    :painting => {
+      tab.click("Play against The Great Trotter")
+      wait_for_ringmaster()
     }
     :two_players => {
       tab.click("Two players, one screen")
       send(tab, 2, 9)
-      return
     }
-    :painting | :last_horse => {
+    :last_horse => {
       tab.click("Play against The Great Trotter")
-      wait(800ms)
-      if screen == :painting { return }
-      for key in 1..=6 {
-        tab.press("{key}")
-        wait(800ms)
-      }
-
-      return
+      open_pots(tab, 6)
+      wait_for_ringmaster()
     }
-    else => {
-      tab.click("Play against Dot")
-      send(tab, 2, 9)
+    :repainting => {
+      send_dot_a_horse(tab, then: ["End parade"])
+      wait_for_repainting_to_start()
+    }
+    :resting => send_dot_a_horse(tab, then: ["End parade", "With hindsight"])
+    :rules => send_dot_a_horse(tab, then: ["How to play"])
+    :question => send_dot_a_horse(tab, then: ["New game"])
+    :puzzle_list => tab.click(to_puzzles)
+    :puzzle_sketching => click_each(tab, [to_puzzles, "Over the wall", "Suggest"])
+    :puzzle_last_horse => {
+      click_each(tab, [to_puzzles, "Two pots"])
+      paint(tab, "Leopard")
+    }
+    :puzzle_over => {
+      click_each(tab, [to_puzzles, "Two pots"])
+      paint(tab, "Hearts")
     }
   }
 
-  match screen {
-    :unsketched => {}
-    :sketching => tab.type("Leaves", "12")
-    :repainting => tab.click("End parade")
-    :resting => {
-      tab.click("End parade")
-      tab.click("With hindsight")
-    }
-    :rules => tab.click("How to play")
-    else => tab.click("New game")
-  }
+  // The test's own first press mustn't be taken for the second half of a double click.
+  wait(600ms)
+}
 
-  wait(if screen == :repainting { 2100ms } else { 600ms })
+fn send_dot_a_horse(tab: BrowserTab, then: [Str] = []) {
+  tab.click("Play against Dot")
+  send(tab, 2, 9)
+  click_each(tab, then)
+}
+
+fn click_each(tab: BrowserTab, labels: [Str]) {
+  for label in labels { tab.click(label) }
 }
 
 // The horses, and which painting is on show.
@@ -184,7 +188,7 @@ test "a key that's held down on any control does no more than its first press di
 
     // By the time that the key repeats, the page has moved and it's the person's turn again.
     tab.key_down(key)
-    wait(800ms)
+    wait_for_either_role()
     after_one_press = progress(tab)
     for _ in 0..3 { tab.key_repeat(key) }
 
@@ -198,7 +202,7 @@ test "a ringmaster's button does something just when it looks ready" {
   horses = each(0, 1, 3)
   for _ in 0..horses {
     send(tab, 0, 4)
-    for key in ["1", "2", "3"] { tab.press(key) }
+    paint_topmost(tab)
   }
 
   has_a_horse_waiting = each(false, true)

@@ -2,7 +2,9 @@
 // and judge them by the rules alone.
 import random
 import test_tabs { BrowserTab, css, wait }
-import ./steps { bars, open_game, prompt, send, shown_as_changed, tally }
+import ./steps {
+  bars, open_game, paint_the_rest, prompt, send, shown_as_changed, tally, two_player_parade,
+}
 
 with test_tabs
 
@@ -111,16 +113,11 @@ fn verdict(horses: [Drawn], busiest: Int) -> Text {
 
 test "a ring that's full in every minute is repainted in three patterns" {
   set_time_limit(2m)
-  tab = open_game("Two players, one screen")
   horses = [
-    (20, 36, "7"), (0, 9, "7"), (35, 36, "1"), (0, 1, "6"), (9, 20, "2"), (1, 25, "3"),
-    (0, 12, "4"), (25, 35, "6"), (12, 36, "4"),
+    (20, 36, "Moons"), (0, 9, "Moons"), (35, 36, "Dapple"), (0, 1, "Daisies"), (9, 20, "Leopard"),
+    (1, 25, "Stars"), (0, 12, "Hearts"), (25, 35, "Daisies"), (12, 36, "Hearts"),
   ]
-  for (enters, leaves, key) in horses {
-    send(tab, enters, leaves)
-    tab.press(key)
-  }
-
+  tab = two_player_parade(horses)
   expect prompt(tab)[0] == "The ring is full. The painter used 6 patterns."
   expect judge_finale(tab).map(horse => (horse.enters, horse.leaves))
     == horses.map(horse => (horse.0, horse.1))
@@ -130,11 +127,7 @@ test "a ring that's full in every minute is repainted in three patterns" {
 test "the longest game against The Great Trotter is repainted from seven patterns to three" {
   set_time_limit(2m)
   tab = open_game("Play against The Great Trotter")
-  for _ in 0..36 {
-    wait(800ms)
-    for key in 1..=7 { tab.press("{key}") }
-  }
-
+  paint_the_rest(tab)
   expect judge_finale(tab).size == 36 and tally(tab) == ["36 of 36", "7", "3"]
 }
 
@@ -176,12 +169,7 @@ test "a random parade is drawn as it was sent, and repainted in the fewest patte
 }
 
 test "every bar lies over its minutes and in its pattern's row, for all seven" {
-  tab = open_game("Two players, one screen")
-  for i, pattern in Pattern.all {
-    send(tab, 4 * i, 5 * i + 6)
-    tab.click(pattern.label)
-  }
-
+  tab = two_player_parade(List.filled_by(7, i => (4 * i, 5 * i + 6, Pattern.all[i].label)))
   tab.click("As painted")
   wait(1s)
   track = tab.bounding_box(css(".track"))

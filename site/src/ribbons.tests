@@ -1,18 +1,13 @@
 import test_tabs { BrowserTab, css, open_tab, wait }
-import ./steps { open_game, prompt, send, tally, to_puzzles }
+import ./steps {
+  open_game, open_pots, paint_the_rest, paint_topmost, prompt, send, tally, to_puzzles,
+  wait_for_ringmaster,
+}
 
 with test_tabs
 
 fn best_against(tab: BrowserTab, name: Str) -> Text? {
   tab.attribute("Play against {name}", "title")
-}
-
-// Paints each horse in the first of these patterns that fits, until the game ends.
-fn paint_all(tab: BrowserTab, keys: [Str]) {
-  while not tab.is_visible("Play again") {
-    wait(800ms)
-    for key in keys { tab.press(key) }
-  }
 }
 
 test "forcing five patterns wins bronze, which is still there after a reload" {
@@ -34,14 +29,10 @@ test "forcing five patterns wins bronze, which is still there after a reload" {
 test "lasting all 36 horses wins gold, and a worse game doesn't take it away" {
   set_time_limit(2m)
   tab = open_game("Play against The Great Trotter")
-  paint_all(tab, ["1", "2", "3", "4", "5", "6", "7"])
+  paint_the_rest(tab)
   expect tally(tab) == ["36 of 36", "7", "3"] and tab.is_visible("Gold ribbon!")
   tab.click("Play again")
-  for key in ["1", "2", "3", "4", "5", "6", "7"] {
-    wait(800ms)
-    tab.press(key)
-  }
-
+  open_pots(tab, 7)
   expect prompt(tab)[0] == "The paintbox is empty! You used 7 patterns."
   expect tab.count(css(".award")) == 0
   tab.click("New game")
@@ -52,13 +43,13 @@ test "a painter's ribbon goes by the patterns used, and slips as they're opened"
   tab = open_game("Play against Bertie")
   var held = List<Text>()
   for key in ["1", "2", "3", "4", "5", "6"] {
-    wait(800ms)
+    wait_for_ringmaster()
     tab.press(key)
     held.push(tab.texts(css(".goals .held")).join(""))
   }
 
   expect held == ["Keep to 3", "Keep to 3", "Keep to 3", "Keep to 4", "Keep to 5", ""]
-  paint_all(tab, ["1", "2", "3", "4", "5", "6"])
+  paint_the_rest(tab)
   expect prompt(tab)[0] == "That was the last horse. You used 6 patterns."
 }
 
@@ -67,12 +58,8 @@ test "a lesser ribbon doesn't replace a saved one, and a better one does" {
   tab = open_tab("/")
   tab.store(:local, "ribbons", "\{\"best\":\{\"carefree\":\"{saved}\",\"hasty\":\"bronze\"}}")
   tab.click("Play against Bertie")
-  for key in ["1", "2", "3", "4"] {
-    wait(800ms)
-    tab.press(key)
-  }
-
-  paint_all(tab, ["1", "2", "3", "4"])
+  open_pots(tab, 4)
+  paint_the_rest(tab)
   expect tab.is_visible("Silver ribbon!")
   tab.reload()
   expect ["Bertie", "Dot", "Madame Vex"].map(name => best_against(tab, name))
@@ -103,13 +90,9 @@ test "case 2: an earlier page's silver outlasts a bronze, and gives way to a gol
   tab.reload()
   tab.click("Play against Bertie")
   loop {
-    for key in 1..=opened {
-      wait(800ms)
-      tab.press("{key}")
-    }
-
     // Bertie's horses come at random, so the ribbon may take a few games.
-    paint_all(tab, ["1", "2", "3", "4", "5", "6", "7"])
+    open_pots(tab, opened)
+    paint_the_rest(tab)
     if tab.is_visible("{award} ribbon!") { break }
     tab.click("Play again")
   }
@@ -132,7 +115,7 @@ test "a ribbon that an earlier page wins in another tab joins the shelf, and spo
 
 test "a parade that's left unfinished wins nothing, however well it was going" {
   tab = open_game("Play against Bertie")
-  wait(800ms)
+  wait_for_ringmaster()
   tab.press("1")
   expect tab.texts(css(".goals .held")) == ["Keep to 3"]
   tab.click("New game")
@@ -144,10 +127,8 @@ test "a parade that's left unfinished wins nothing, however well it was going" {
 test "two tabs that finish together both keep their ribbons" {
   tabs = [open_game("Play against Bertie"), open_game("Play against Madame Vex")]
   for _ in 0..15 {
-    wait(800ms)
-    for tab in tabs {
-      for key in ["1", "2", "3", "4", "5", "6"] { tab.press(key) }
-    }
+    wait_for_ringmaster()
+    for tab in tabs { paint_topmost(tab) }
   }
 
   awards = tabs.map(tab => tab.texts(css(".award")).join("").replace(" ribbon!", ""))

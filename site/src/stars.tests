@@ -1,6 +1,8 @@
-import test_tabs { BrowserTab, css, open_tab, wait }
+import test_tabs { BrowserTab, css, open_tab }
 import ./puzzles/book { puzzles }
-import ./steps { open_puzzle, paint, prompt, send, to_puzzles }
+import ./steps {
+  open_puzzle, paint, prompt, send, to_puzzles, wait_for_either_role, wait_for_painter,
+}
 
 with test_tabs
 
@@ -17,7 +19,7 @@ fn follow_suggestions(tab: BrowserTab) {
   while not tab.is_visible("Try again") {
     tab.click("Suggest")
     tab.click(if tab.is_visible("Send in") { "Send in" } else { css(".pot.advised") })
-    wait(800ms)
+    wait_for_either_role()
   }
 }
 
@@ -97,7 +99,7 @@ test "tabs that finish together keep each other's stars, and the better of two f
 
   for tab in tabs { tab.click("Send in") }
 
-  wait(700ms)
+  wait_for_painter()
   expect stars_after_reload(tabs[1]) == ["Meet them all: Gold", "Mind the gap: Gold"]
 }
 

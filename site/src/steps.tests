@@ -31,17 +31,6 @@ pub fn open_game(button: Str) -> BrowserTab {
   tab
 }
 
-// Sends a horse with the slider, which needs no layout, and waits for the page to paint it.
-pub fn send(tab: BrowserTab, enters: Int, leaves: Int) {
-  // A slider that isn't moved sketches nothing, so this moves it even for the same stay again.
-  tab.type("Enters", "0")
-  tab.type("Leaves", "0")
-  tab.type("Leaves", "{leaves}")
-  tab.type("Enters", "{enters}")
-  tab.click("Send in")
-  wait(700ms)
-}
-
 pub const to_puzzles = "Learn the tricks in twelve puzzles"
 
 pub fn open_puzzle(title: Str) -> BrowserTab {
@@ -50,8 +39,63 @@ pub fn open_puzzle(title: Str) -> BrowserTab {
   tab
 }
 
+// The page pauses before each of its moves. These waits are long enough for one move, and not two.
+pub fn wait_for_painter() { wait(700ms) }
+
+pub fn wait_for_ringmaster() { wait(800ms) }
+
+// The ringmaster's pause is the longer.
+pub fn wait_for_either_role() { wait_for_ringmaster() }
+
+// From the end of a game until just after the repainting has started by itself.
+pub fn wait_for_repainting_to_start() { wait(2100ms) }
+
+// Sends a horse with the slider, which needs no layout, and waits for the page to paint it.
+pub fn send(tab: BrowserTab, enters: Int, leaves: Int) {
+  // A slider that isn't moved sketches nothing, so this moves it even for the same stay again.
+  tab.type("Enters", "0")
+  tab.type("Leaves", "0")
+  tab.type("Leaves", "{leaves}")
+  tab.type("Enters", "{enters}")
+  tab.click("Send in")
+  wait_for_painter()
+}
+
 // Paints the waiting horse, and waits for the page to send the next.
 pub fn paint(tab: BrowserTab, pattern: Str) {
   tab.click(pattern)
-  wait(800ms)
+  wait_for_ringmaster()
+}
+
+// Gives the waiting horse the topmost pot that fits. The keys after that one find no horse to
+// paint.
+pub fn paint_topmost(tab: BrowserTab) {
+  for key in 1..=7 { tab.press("{key}") }
+}
+
+// Gives each of the page's next horses a pot of its own, from the top.
+pub fn open_pots(tab: BrowserTab, count: Int) {
+  for key in 1..=count {
+    wait_for_ringmaster()
+    tab.press("{key}")
+  }
+}
+
+// Gives each of the page's horses the topmost pot that fits, until the game ends.
+pub fn paint_the_rest(tab: BrowserTab) {
+  while not tab.is_visible("Play again") {
+    wait_for_ringmaster()
+    paint_topmost(tab)
+  }
+}
+
+// Opens a game for two players, and sends and paints these horses.
+pub fn two_player_parade(horses: [(Int, Int, Str)]) -> BrowserTab {
+  tab = open_game("Two players, one screen")
+  for (enters, leaves, pattern) in horses {
+    send(tab, enters, leaves)
+    tab.click(pattern)
+  }
+
+  tab
 }

@@ -81,20 +81,10 @@ class Page:
         """Kills all of the browser's processes at once."""
         if self.pid:
             os.killpg(self.pid, signal.SIGKILL)
-            self.wait_for_exit()
-
-    def quit(self):
-        """Closes the browser normally, which puts all that it has stored on disk."""
-        self.session = {}
-        with contextlib.suppress(EOFError):
-            self.call("Browser.close")
-        self.wait_for_exit()
-
-    def wait_for_exit(self):
-        os.waitpid(self.pid, 0)
-        self.pid = None
-        self.orders.close()
-        self.replies.close()
+            os.waitpid(self.pid, 0)
+            self.pid = None
+            self.orders.close()
+            self.replies.close()
 
     def call(self, method, **params):
         order = {"id": 1, "method": method, "params": params} | self.session

@@ -1,6 +1,9 @@
 // The puzzles as they're played on the page. The numbered cases are those of their ticket.
 import test_tabs { BrowserTab, css, open_tab, wait }
-import ../steps { bars, open_game, open_puzzle, paint, prompt, send, tally, to_puzzles }
+import ../steps {
+  bars, open_game, open_puzzle, paint, paint_topmost, prompt, send, tally, to_puzzles,
+  wait_for_either_role, wait_for_painter, wait_for_ringmaster,
+}
 
 with test_tabs
 
@@ -57,8 +60,7 @@ test "case 5: a clash changes nothing, and Leopard keeps the first painter's puz
   expect strip(tab)[1..] == ["Keep to 3", "2 horses left"]
   paint(tab, "Leopard")
   expect strip(tab)[2] == "1 horse left"
-  for key in ["1", "2", "3"] { tab.press(key) }
-
+  paint_topmost(tab)
   expect prompt(tab)[0] == "Puzzle solved! You used 3 patterns."
 }
 
@@ -109,7 +111,7 @@ test "on a small phone the goal stays in view while a finger sends a horse" {
   tab.finger_move(css(".pad"), 14.5, 0.5)
   tab.finger_up()
   tab.tap("Send in")
-  wait(700ms)
+  wait_for_painter()
   expect prompt(tab)[0] == "Puzzle solved! You forced 4 patterns."
   expect not tab.overflows_horizontally(css(".tent"))
 }
@@ -122,7 +124,7 @@ test "Suggest shows the ringmaster a stay without sending it, and following it s
     expect prompt(tab)[1].starts_with("This stay still wins.")
     expect tab.count(css(".sketch")) == 1 and bars(tab).size == 3 + sent
     tab.click("Send in")
-    wait(700ms)
+    wait_for_painter()
   }
 
   expect prompt(tab)[0] == "Puzzle solved! You forced 4 patterns."
@@ -146,7 +148,7 @@ test "Suggest shows the painter a pattern without painting it, for that horse al
   expect tab.count(css(".offer.advised.row-leopard")) == 1
   tab.click("Leopard")
   tab.click("Suggest")
-  wait(800ms)
+  wait_for_ringmaster()
   expect tab.count(css(".advised, .advice, .trouble")) == 0
 }
 
@@ -164,7 +166,7 @@ test "Suggest says in either role when no move wins, and forgets that for the ne
 
 test "a painter has no Suggest outside a puzzle" {
   tab = open_game("Play against Bertie")
-  wait(1s)
+  wait_for_ringmaster()
   expect not tab.is_visible("Suggest")
 }
 
@@ -176,7 +178,7 @@ fn key_in(tab: BrowserTab, label: Str) {
 
   expect tab.is_focused(label)
   tab.press("enter")
-  wait(800ms)
+  wait_for_either_role()
 }
 
 test "the keyboard alone can open, solve and go on from a puzzle in each role" {
@@ -186,7 +188,6 @@ test "the keyboard alone can open, solve and go on from a puzzle in each role" {
   expect prompt(tab)[0] == "Puzzle solved! You forced 4 patterns."
   for label in ["Next puzzle", "Puzzles", "Two pots", "Suggest", "Leopard"] { key_in(tab, label) }
 
-  for key in ["1", "2", "3"] { tab.press(key) }
-
+  paint_topmost(tab)
   expect prompt(tab)[0] == "Puzzle solved! You used 3 patterns."
 }

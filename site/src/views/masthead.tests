@@ -1,5 +1,5 @@
 import test_tabs { css, wait }
-import ../steps { bars, open_game, send }
+import ../steps { bars, open_game, send, wait_for_ringmaster }
 
 with test_tabs
 
@@ -17,18 +17,20 @@ test "leaving an unfinished parade asks first" {
 
 test "the page's move goes on behind the question, but keys that are pressed over it paint nothing" {
   tab = open_game("Play against The Great Trotter")
-  wait(1s)
+  wait_for_ringmaster()
   tab.press("3")
   tab.click("New game")
-  wait(1s)
+  wait_for_ringmaster()
   tab.press("4")
   tab.click("Keep playing")
   expect bars(tab) == ["Apple, 2 to 3, Stars", "Biscuit, 4 to 5, unpainted"]
 }
 
 test "a page that's left while it's thinking makes no move in the next game" {
+  just_before_the_first_horse = 700ms
   tab = open_game("Watch the page play itself")
-  wait(700ms)
+  wait(just_before_the_first_horse)
+  expect bars(tab) == []
   tab.click("New game")
   tab.click("Play against Dot")
   wait(5s)
@@ -37,7 +39,7 @@ test "a page that's left while it's thinking makes no move in the next game" {
 
 test "keys that are pressed over the rules paint nothing" {
   tab = open_game("Play against The Great Trotter")
-  wait(1s)
+  wait_for_ringmaster()
   tab.click("How to play")
   tab.press("3")
   tab.click("Got it")
@@ -69,7 +71,7 @@ test "the spoiler's recipe forces seven patterns from Dot" {
 test "the browser asks before a reload loses an unfinished parade, in any role" {
   opponent = each("Play against Dot", "Play against Bertie", "Two players, one screen")
   tab = open_game(opponent)
-  if opponent == "Play against Bertie" { wait(1s) } else { send(tab, 0, 4) }
+  if opponent == "Play against Bertie" { wait_for_ringmaster() } else { send(tab, 0, 4) }
   tab.press("1")
   tab.reload()
   expect tab.browser_messages() == ["Leave site?"]

@@ -1,17 +1,15 @@
-import test_tabs { BrowserTab, css, open_tab, wait }
-import ../steps { bars, open_game, prompt, ring, send, tally }
+import test_tabs { BrowserTab, css, open_tab }
+import ../steps {
+  bars, open_game, paint, prompt, ring, send, tally, two_player_parade, wait_for_ringmaster,
+}
 
 with test_tabs
 
 // The Great Trotter's schedule has no chance in it, so these tests know what he'll send.
 fn against_trotter(patterns: [Str]) -> BrowserTab {
-  tab = open_tab("/")
-  tab.click("Play against The Great Trotter")
-  wait(1s)
-  for pattern in patterns {
-    tab.click(pattern)
-    wait(1s)
-  }
+  tab = open_game("Play against The Great Trotter")
+  wait_for_ringmaster()
+  for pattern in patterns { paint(tab, pattern) }
 
   tab
 }
@@ -20,10 +18,9 @@ test "a horse can be painted by its pot, by its row or by a key" {
   tab = against_trotter([])
   expect prompt(tab) == ["Paint Apple, who stays from 2 to 3", "Meets no other horse."]
   expect ring(tab) == "In the ring: Apple in no pattern" and tally(tab) == ["1 of 36", "0"]
-  tab.click("Hearts")
-  wait(1s)
+  paint(tab, "Hearts")
   tab.click(css(".offer.row-moons"))
-  wait(1s)
+  wait_for_ringmaster()
   tab.press("4")
   expect bars(tab) == ["Apple, 2 to 3, Hearts", "Biscuit, 4 to 5, Moons", "Clover, 6 to 7, Hearts"]
   expect tally(tab) == ["3 of 36", "2"]
@@ -38,18 +35,12 @@ test "a pattern that the horse meets is refused, with the reason" {
   tab.click("Moons")
   expect prompt(tab)[1] == "Domino meets Biscuit, who already wears Moons."
   expect bars(tab)[3] == "Domino, 2 to 7, unpainted"
-  tab.click("Dapple")
-  wait(1s)
+  paint(tab, "Dapple")
   expect prompt(tab) == ["Paint Ember, who stays from 8 to 9", "Meets no other horse."]
 }
 
 test "the ring shows the waiting horse with as much company as it will have" {
-  tab = open_game("Two players, one screen")
-  for (enters, leaves, key) in [(0, 3, "3"), (5, 9, "4"), (7, 12, "7")] {
-    send(tab, enters, leaves)
-    tab.press(key)
-  }
-
+  tab = two_player_parade([(0, 3, "Stars"), (5, 9, "Hearts"), (7, 12, "Moons")])
   send(tab, 2, 10)
   expect ring(tab) == "In the ring: Domino in no pattern, Biscuit in Hearts, Clover in Moons"
   expect tab.texts(css(".performer:not(.away) text")) == ["Biscuit", "Clover", "Domino"]
@@ -63,14 +54,14 @@ test "choosing again doesn't repaint a horse, or paint the next one unseen" {
   tab.double_click("Stars")
   tab.click("Moons")
   tab.press("2")
-  wait(1s)
+  wait_for_ringmaster()
   expect bars(tab) == ["Apple, 2 to 3, Stars", "Biscuit, 4 to 5, unpainted"]
 }
 
 test "the pots do nothing while the page is the painter" {
   tab = open_tab("/")
   tab.click("Watch the page play itself")
-  wait(1s)
+  wait_for_ringmaster()
   tab.click("Moons")
   expect prompt(tab)[0] == "Pip is painting Apple…" and bars(tab) == ["Apple, 2 to 3, unpainted"]
 }
@@ -78,7 +69,7 @@ test "the pots do nothing while the page is the painter" {
 test "a key that's held down paints only one horse" {
   tab = against_trotter([])
   tab.key_down("3")
-  wait(1s)
+  wait_for_ringmaster()
   tab.key_repeat("3")
   expect bars(tab) == ["Apple, 2 to 3, Stars", "Biscuit, 4 to 5, unpainted"]
 }

@@ -1,5 +1,7 @@
 import test_tabs { BrowserTab, css, open_tab, wait }
-import ../steps { bars, open_game, open_puzzle, prompt, send, tally }
+import ../steps {
+  bars, open_game, open_puzzle, paint_topmost, prompt, send, tally, wait_for_painter,
+}
 
 with test_tabs
 
@@ -13,7 +15,7 @@ fn hold(tab: BrowserTab, from: F64, to: F64) {
 fn drag(tab: BrowserTab, from: F64, to: F64) {
   hold(tab, from, to)
   tab.pointer_up()
-  wait(700ms)
+  wait_for_painter()
 }
 
 test "a drag either way sends a horse for every minute that it touches" {
@@ -104,7 +106,7 @@ test "the keyboard can sketch and send, but not a stay of no time" {
   tab = open_game("Play against Dot")
   tab.press_in("Leaves", "right")
   tab.press("enter")
-  wait(700ms)
+  wait_for_painter()
   send(tab, 5, 5)
   expect bars(tab) == ["Apple, 3 to 10, Dapple"]
 }
@@ -142,10 +144,10 @@ test "Enter first shows the slider's stay, and only then sends it" {
 
 test "Suggest waits for the ringmaster's turn, and finds the last room in the ring" {
   tab = open_game("Two players, one screen")
-  for (enters, leaves, key) in [(0, 36, "1"), (0, 36, "2"), (0, 20, "3"), (21, 36, "3")] {
+  for (enters, leaves) in [(0, 36), (0, 36), (0, 20), (21, 36)] {
     send(tab, enters, leaves)
     tab.click("Suggest")
-    tab.press(key)
+    paint_topmost(tab)
     expect tab.count(css(".sketch")) == 0
   }
 
@@ -185,7 +187,7 @@ test "End parade isn't offered until the page has painted the horse" {
   tab.press_in("Leaves", "right")
   tab.press("enter")
   expect tab.is_disabled("End parade")
-  wait(700ms)
+  wait_for_painter()
   tab.click("End parade")
   expect tally(tab) == ["2 of 40", "2", "2"]
 }
@@ -260,7 +262,7 @@ test "case 5: a swipe up from a rail leaves no sketch, or the one that there was
   expect prompt(tab)[0] == "Ember would stay from 8 to 15"
   expect (tab.value("Enters"), tab.value("Leaves")) == ("8", "15")
   tab.click("Send in")
-  wait(700ms)
+  wait_for_painter()
   expect tab.is_visible("Gold star!")
 }
 

@@ -5,7 +5,7 @@ from support.chart import horses, seen_as_changed
 from support.chromium import open_page
 from support.steps import expect, play_topmost_pots
 
-# This is case 4 of the ticket "A lost ribbon, and four faults in the chart", at more widths.
+# This game changes two coats in three, and many of its bars cover another's outline.
 with open_page() as page:
     play_topmost_pots(page, "The Great Trotter")
     expect(page.texts(".words p")[1], "24 coats had to change.", "the count")

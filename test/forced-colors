@@ -7,8 +7,8 @@ from support.chromium import open_page
 from support.steps import expect, open_puzzle, send
 
 
-# This is case 8 of the ticket "A lost ribbon, and four faults in the chart".
-def meet_them_all(page):
+def failed_puzzle(page):
+    """Sketches a stay that's too crowded, and then sends one that's blamed."""
     open_puzzle(page, "Meet them all")
     [pad] = page.boxes(".pad")
     page.drag(*[(pad.x + pad.width * minute / 36, pad.y + 10) for minute in [4.5, 12.5]])
@@ -56,7 +56,7 @@ with open_page() as page:
         page.force_colors(scheme)
         page.resize(1280, 1000)
         page.load()
-        meet_them_all(page)
+        failed_puzzle(page)
         for seed, width in [(1, 1280), (2, 390)]:
             page.resize(width, 1000)
             page.load()

@@ -36,7 +36,6 @@ def win_gold_ribbon(page):
     time.sleep(1)
 
 
-# These are cases 1 and 2 of the ticket "A lost ribbon, and four faults in the chart".
 def in_a_new_profile():
     with open_page() as page:
         open_puzzle(page, "Meet them all")
@@ -68,5 +67,5 @@ def with_an_earlier_pages_prizes():
 
 # Each spends half a minute waiting for its horses, so they run side by side.
 with ThreadPoolExecutor() as pool:
-    for case in [pool.submit(in_a_new_profile), pool.submit(with_an_earlier_pages_prizes)]:
-        case.result()
+    for run in [pool.submit(in_a_new_profile), pool.submit(with_an_earlier_pages_prizes)]:
+        run.result()

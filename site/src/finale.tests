@@ -146,8 +146,6 @@ test "scrolling the page with a finger on the chart doesn't stop the repainting"
   expect bars(tab) == with_hindsight and tab.value("Minute in the ring") == "1"
 }
 
-// The numbered cases are those of the ticket "Hindsight should leave good coats alone".
-
 fn painting_on_show(tab: BrowserTab) -> List<Text> { tab.texts(css("[aria-pressed=true]")) }
 
 // Whether just these horses are on the chart and at the ring, none washed and with no outlines.
@@ -160,7 +158,7 @@ fn is_untouched(tab: BrowserTab, coats: [Str]) -> Bool {
   tab.count(css(".bar")) == coats.size and tab.count(css(".washed, .trace")) == 0
 }
 
-test "cases 1 and 2: good coats stay in their own rows, all through a replay" {
+test "good coats stay in their own rows, all through a replay" {
   tab = two_player_parade([(0, 5, "Moons"), (3, 8, "Hearts"), (6, 10, "Moons")])
   tab.click("End parade")
   wait(10s)
@@ -179,7 +177,7 @@ test "cases 1 and 2: good coats stay in their own rows, all through a replay" {
   expect minutes.size == 36
 }
 
-test "case 3: hindsight agrees with Dot, though her first horse isn't the first to enter" {
+test "hindsight agrees with Dot, though her first horse isn't the first to enter" {
   tab = open_game("Play against Dot")
   for (enters, leaves) in [(4, 10), (0, 6), (8, 12)] { send(tab, enters, leaves) }
 
@@ -190,7 +188,7 @@ test "case 3: hindsight agrees with Dot, though her first horse isn't the first 
   expect prompt(tab)[2] == "No coat had to change."
 }
 
-test "case 4: a full ring keeps the last three patterns in the box" {
+test "a full ring keeps the last three patterns in the box" {
   tab = two_player_parade([(0, 36, "Daisies"), (0, 36, "Harlequin"), (0, 36, "Moons")])
   expect prompt(tab)[0].starts_with("The ring is full.")
   wait(10s)
@@ -198,7 +196,7 @@ test "case 4: a full ring keeps the last three patterns in the box" {
   expect ring(tab) == "In the ring: Apple in Daisies, Biscuit in Harlequin, Clover in Moons"
 }
 
-test "case 5: Two pots, solved without a slip, keeps all five coats" {
+test "a painter who solves a puzzle without a slip keeps every coat" {
   tab = open_puzzle("Two pots")
   paint(tab, "Leopard")
   paint_topmost(tab)
@@ -223,7 +221,7 @@ test "only the one horse that changes is washed, in the chart and the ring, and 
   expect tab.count(css(".trace")) == 1 and tab.count(css(".trace.row-daisies .coat-daisies")) == 1
 }
 
-test "case 6: a failed puzzle comes to rest as it was painted, and a replay with hindsight" {
+test "a failed puzzle comes to rest as it was painted, and a replay with hindsight" {
   tab = open_puzzle("Meet them all")
   send(tab, 9, 16)
   wait(3s)
@@ -265,9 +263,7 @@ test "a puzzle that's given up rests as painted, unless Replay is pressed before
   expect painting_on_show(tab) == [if pause is none { "As painted" } else { "With hindsight" }]
 }
 
-// The cases from here on are those of the ticket "A lost ribbon, and four faults in the chart".
-
-test "case 3: a changed horse's own bar shows that, though another bar covers its outline" {
+test "a changed horse's own bar shows that, though another bar covers its outline" {
   tab = two_player_parade([
     (0, 20, "Stars"), (2, 5, "Dapple"), (7, 10, "Leopard"), (12, 15, "Leopard"),
     (16, 19, "Leopard"), (22, 26, "Dapple"), (28, 32, "Dapple"),

@@ -83,7 +83,7 @@ test "an earlier page's prizes are on show, even if nothing more can be saved" {
   expect tab.attribute("Meet them all", "title") == "Your best: Gold"
 }
 
-test "case 2: an earlier page's silver outlasts a bronze, and gives way to a gold" {
+test "an earlier page's silver outlasts a bronze, and gives way to a gold" {
   set_time_limit(2m)
   (opened, award, kept) = each((5, "Bronze", "Silver"), (0, "Gold", "Gold"))
   tab = earlier_profile()

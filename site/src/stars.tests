@@ -23,7 +23,7 @@ fn follow_suggestions(tab: BrowserTab) {
   }
 }
 
-test "case 1: a puzzle that's solved unaided has a gold star and its lesson after a reload" {
+test "a puzzle that's solved unaided has a gold star and its lesson after a reload" {
   tab = open_puzzle("Meet them all")
   expect tab.texts(css(".goals .held")) == ["Unaided"]
   send(tab, 8, 15)
@@ -33,7 +33,7 @@ test "case 1: a puzzle that's solved unaided has a gold star and its lesson afte
     == ["Enter once the ring has room, and stay until you've met every pattern."]
 }
 
-test "case 2: Suggest makes the star silver, and a gold one that was held stays gold" {
+test "Suggest makes the star silver, and a gold one that was held stays gold" {
   has_gold = each(false, true)
   tab = open_puzzle("Meet them all")
   if has_gold {
@@ -60,7 +60,7 @@ test "a suggestion counts even if it's ignored, but only in its own attempt" {
   expect stars_after_reload(tab) == ["Meet them all: Gold"]
 }
 
-test "case 7: a puzzle that's given up, failed or left wins no star" {
+test "a puzzle that's given up, failed or left wins no star" {
   tab = open_puzzle("Over the wall")
   send(tab, 14, 20)
   tab.click("End parade")
@@ -74,7 +74,7 @@ test "case 7: a puzzle that's given up, failed or left wins no star" {
   expect stars_after_reload(tab) == [] and tab.count(css(".lesson")) == 0
 }
 
-test "case 8: solving Force 7 wins its star, and leaves an old ribbon as it was" {
+test "forcing seven in a puzzle wins a star and no ribbon, and leaves an old ribbon as it was" {
   tab = open_tab("/")
   tab.store(:local, "ribbons", `{"best":{"hasty":"bronze"}}`)
   tab.click(to_puzzles)

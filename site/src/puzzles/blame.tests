@@ -6,7 +6,7 @@ import ./play { attempt, play }
 
 fn marked(tab: BrowserTab) -> List<Text> { tab.texts(css(".bar.marked")) }
 
-test "case 2: the finale names and marks Ember, and shows a stay that wins" with test_tabs {
+test "the finale names and marks the horse that lost, and shows a stay that wins" with test_tabs {
   tab = open_puzzle("Meet them all")
   send(tab, 9, 16)
   expect bars(tab)[4] == "Ember, 9 to 16, Leopard"
@@ -25,7 +25,7 @@ test "case 2: the finale names and marks Ember, and shows a stay that wins" with
   expect tab.count(css(".marked, .better")) == 0
 }
 
-test "case 4: the first horse is blamed, whether the rest are sent or given up" with test_tabs {
+test "the first horse is blamed, whether the rest are sent or given up" with test_tabs {
   tab = open_puzzle("Over the wall")
   send(tab, 20, 24)
   expect bars(tab)[3] == "Domino, 20 to 24, Stars" and tab.count(css(".marked, .better")) == 0
@@ -44,7 +44,7 @@ test "a later horse is blamed if the first was right" with test_tabs {
     and marked(tab) == ["Ember"]
 }
 
-test "case 6: Dapple is punished by the next horse, and Hearts fails at once" with test_tabs {
+test "a wrong coat is blamed, whether it fails at once or a horse later" with test_tabs {
   tab = open_puzzle("Two pots")
   paint(tab, "Dapple")
   expect bars(tab)[4] == "Ember, 10 to 15, unpainted"
@@ -62,7 +62,7 @@ test "case 6: Dapple is punished by the next horse, and Hearts fails at once" wi
     == "The win slipped away with Domino. Leopard would have kept it, but not Hearts."
 }
 
-test "case 7: giving up a puzzle that could be won blames no horse" with test_tabs {
+test "giving up a puzzle that could be won blames no horse" with test_tabs {
   tab = open_puzzle("Over the wall")
   if each(true, false) { send(tab, 14, 20) }
   tab.click("End parade")

@@ -1,4 +1,4 @@
-// The puzzles as they're played on the page. The numbered cases are those of their ticket.
+// The puzzles as they're played on the page.
 import test_tabs { BrowserTab, css, open_tab, wait }
 import ../steps {
   bars, open_game, open_puzzle, paint, paint_topmost, prompt, send, tally, to_puzzles,
@@ -25,7 +25,7 @@ test "the opening screen leads to twelve puzzles, all open, and back" {
   expect tab.is_visible("Play against Dot")
 }
 
-test "case 1: a crowded stay costs no horse, and one that meets all three solves the first puzzle" {
+test "a crowded stay costs no horse, and forcing the number solves a ringmaster's puzzle" {
   tab = open_puzzle("Meet them all")
   expect bars(tab) == [
     "Apple, 0 to 6, Dapple",
@@ -42,7 +42,7 @@ test "case 1: a crowded stay costs no horse, and one that meets all three solves
   expect tally(tab) == ["5 of 5", "4", "3"]
 }
 
-test "case 3: the painter holds out for all three horses" {
+test "The Automaton, as a painter who can't win, holds out for all three horses" {
   tab = open_puzzle("Over the wall")
   expect strip(tab)[1..] == ["Force 4", "3 horses left"]
     and tab.texts(css(".person b")) == ["You", "The Automaton"]
@@ -53,7 +53,7 @@ test "case 3: the painter holds out for all three horses" {
   expect prompt(tab)[0] == "Puzzle solved! You forced 4 patterns."
 }
 
-test "case 5: a clash changes nothing, and Leopard keeps the first painter's puzzle to three" {
+test "a clash costs no horse, and keeping to the number solves a painter's puzzle" {
   tab = open_puzzle("Two pots")
   paint(tab, "Stars")
   expect bars(tab) == walled + ["Domino, 14 to 20, unpainted"]
@@ -64,7 +64,7 @@ test "case 5: a clash changes nothing, and Leopard keeps the first painter's puz
   expect prompt(tab)[0] == "Puzzle solved! You used 3 patterns."
 }
 
-test "case 7: leaving asks only once the player has moved" {
+test "leaving a puzzle asks only once the player has moved" {
   tab = open_puzzle("Over the wall")
   tab.click("Puzzles")
   tab.click("Two pots")

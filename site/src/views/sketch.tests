@@ -220,8 +220,6 @@ test "the slider's handles are labeled, and each can be dragged from right under
   expect prompt(tab)[0] == "Apple would stay from 7 to 36"
 }
 
-// The numbered cases are those of the ticket "A lost ribbon, and four faults in the chart".
-
 const enters_rail = 11.0
 const leaves_rail = 33.0
 
@@ -251,7 +249,7 @@ fn swipe_up(tab: BrowserTab, minute: Int) {
   tab.finger_up()
 }
 
-test "case 5: a swipe up from a rail leaves no sketch, or the one that there was" {
+test "a swipe up from a rail leaves no sketch, or the one that there was" {
   tab = on_a_phone()
   top = tab.bounding_box(css(".board")).y
   swipe_up(tab, 20)
@@ -266,7 +264,7 @@ test "case 5: a swipe up from a rail leaves no sketch, or the one that there was
   expect tab.is_visible("Gold star!")
 }
 
-test "case 6: a tap, a sideways drag and the keys set the sketch, even after a scroll" {
+test "a tap, a sideways drag and the keys set the sketch, even after a scroll" {
   tab = on_a_phone()
   sketch_8_to_15(tab)
   if each(false, true) { swipe_up(tab, 12) }

@@ -6,7 +6,7 @@ with test_tabs
 
 fn labels(tab: BrowserTab) -> List<Text> { tab.texts(css(".bar b")) }
 
-test "case 7: on a phone Domino's four minutes show its initial, and Apple's six its name" {
+test "on a phone, a name that has no room gives way to its initial" {
   tab = open_puzzle("Meet them all")
   expect labels(tab) == ["Apple", "Biscuit", "Clover", "Domino"]
   tab.resize(390, 800)

@@ -25,6 +25,9 @@ pub fn prompt(tab: BrowserTab) -> List<Text> { tab.texts(css(".words h2, .words 
 
 pub fn tally(tab: BrowserTab) -> List<Text> { tab.texts(css(".tally dd")) }
 
+// Which of As painted and With hindsight is selected. Neither is there during play.
+pub fn painting_on_show(tab: BrowserTab) -> List<Text> { tab.texts(css("[aria-pressed=true]")) }
+
 pub fn open_game(button: Str) -> BrowserTab {
   tab = open_tab("/")
   tab.click(button)

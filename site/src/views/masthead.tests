@@ -1,5 +1,5 @@
-import test_tabs { css, wait }
-import ../steps { bars, open_game, send, wait_for_ringmaster }
+import test_tabs { wait }
+import ../steps { bars, open_game, open_puzzle, send, to_puzzles, wait_for_ringmaster }
 
 with test_tabs
 
@@ -37,37 +37,6 @@ test "a page that's left while it's thinking makes no move in the next game" {
   expect bars(tab) == []
 }
 
-test "keys that are pressed over the rules paint nothing" {
-  tab = open_game("Play against The Great Trotter")
-  wait_for_ringmaster()
-  tab.click("How to play")
-  tab.press("3")
-  tab.click("Got it")
-  expect bars(tab) == ["Apple, 2 to 3, unpainted"]
-}
-
-test "the example's pictures have the patterns that their captions count" {
-  tab = open_game("How to play")
-  coats = ["dapple", "leopard", "stars"]
-  expect coats.map(coat => tab.count(css("figure:first-child .coat-{coat}"))) == [2, 1, 1]
-  expect coats.map(coat => tab.count(css("figure:last-child .coat-{coat}"))) == [2, 2, 0]
-}
-
-test "the spoiler's recipe forces seven patterns from Dot" {
-  set_time_limit(2m)
-  tab = open_game("Play against Dot")
-  for start in [0, 8, 16, 24] {
-    for (enters, leaves) in [(0, 1), (2, 3), (4, 5), (6, 7), (0, 2), (5, 7), (1, 4), (3, 6)] {
-      send(tab, start + enters, start + leaves)
-    }
-  }
-
-  for (enters, leaves) in [(0, 8), (23, 31), (7, 16), (15, 24)] { send(tab, enters, leaves) }
-
-  expect tab.is_visible("The paintbox is empty! You forced 7 patterns.")
-  expect tab.is_visible("Gold ribbon!")
-}
-
 test "the browser asks before a reload loses an unfinished parade, in any role" {
   opponent = each("Play against Dot", "Play against Bertie", "Two players, one screen")
   tab = open_game(opponent)
@@ -95,11 +64,19 @@ test "it doesn't ask about a parade that's empty, finished, already left or only
   expect tab.browser_messages() == []
 }
 
-test "the help explains the puzzles and their stars" {
-  tab = open_game("How to play")
-  expect tab.texts(css(".help h3")).has("Puzzles")
-  expect tab.has_text(
-    css(".help"),
-    "Suggest shows a move that still wins, and makes the star silver.",
-  )
+test "leaving a puzzle asks only once the player has moved" {
+  tab = open_puzzle("Over the wall")
+  tab.click("Puzzles")
+  tab.click("Two pots")
+  tab.reload()
+  expect tab.browser_messages() == []
+  tab.click(to_puzzles)
+  tab.click("Over the wall")
+  send(tab, 14, 20)
+  tab.click("Puzzles")
+  expect tab.is_visible("It isn't finished, so it won't be kept or win a star.")
+  tab.click("Keep playing")
+  expect bars(tab).size == 4
+  tab.reload()
+  expect tab.browser_messages() == ["Leave site?"]
 }

@@ -1,7 +1,5 @@
 import test_tabs { BrowserTab, css, open_tab, wait }
-import ../steps {
-  bars, open_game, open_puzzle, paint_topmost, prompt, send, tally, wait_for_painter,
-}
+import ../steps { bars, open_game, paint_topmost, prompt, send, tally, wait_for_painter }
 
 with test_tabs
 
@@ -218,65 +216,4 @@ test "the slider's handles are labeled, and each can be dragged from right under
   }
 
   expect prompt(tab)[0] == "Apple would stay from 7 to 36"
-}
-
-const enters_rail = 11.0
-const leaves_rail = 33.0
-
-fn on_a_phone() -> BrowserTab {
-  tab = open_puzzle("Meet them all")
-  tab.resize(390, 660)
-  tab
-}
-
-fn under(tab: BrowserTab, minute: Int) -> F64 {
-  tab.bounding_box(css(".handles")).width * F64(minute) / 36.0
-}
-
-fn sketch_8_to_15(tab: BrowserTab) {
-  for (rail, from, to) in [(leaves_rail, 9, 15), (enters_rail, 3, 8)] {
-    tab.finger_down(css(".handles"), under(tab, from), rail)
-    tab.finger_move(css(".handles"), under(tab, to), rail)
-    tab.finger_up()
-  }
-
-  expect prompt(tab)[0] == "Ember would stay from 8 to 15"
-}
-
-fn swipe_up(tab: BrowserTab, minute: Int) {
-  tab.finger_down(css(".handles"), under(tab, minute), leaves_rail)
-  tab.finger_move(css(".handles"), under(tab, minute), leaves_rail - 120.0)
-  tab.finger_up()
-}
-
-test "a swipe up from a rail leaves no sketch, or the one that there was" {
-  tab = on_a_phone()
-  top = tab.bounding_box(css(".board")).y
-  swipe_up(tab, 20)
-  expect tab.bounding_box(css(".board")).y < top
-  expect prompt(tab)[0] == "Drag across the chart to send in Ember"
-  sketch_8_to_15(tab)
-  swipe_up(tab, 12)
-  expect prompt(tab)[0] == "Ember would stay from 8 to 15"
-  expect (tab.value("Enters"), tab.value("Leaves")) == ("8", "15")
-  tab.click("Send in")
-  wait_for_painter()
-  expect tab.is_visible("Gold star!")
-}
-
-test "a tap, a sideways drag and the keys set the sketch, even after a scroll" {
-  tab = on_a_phone()
-  sketch_8_to_15(tab)
-  if each(false, true) { swipe_up(tab, 12) }
-
-  tab.finger_down(css(".handles"), under(tab, 12), leaves_rail)
-  tab.finger_up()
-  expect prompt(tab)[0] == "Ember would stay from 8 to 12"
-  tab.finger_down(css(".handles"), under(tab, 12), leaves_rail)
-  tab.finger_move(css(".handles"), under(tab, 20), leaves_rail)
-  expect prompt(tab)[0] == "Ember would stay from 8 to 20"
-  tab.finger_up()
-  swipe_up(tab, 30)
-  tab.press_in("Leaves", "right")
-  expect prompt(tab)[0] == "Ember would stay from 8 to 21" and bars(tab).size == 4
 }

@@ -2,7 +2,10 @@
 // and judge them by the rules alone.
 import random
 import test_tabs { BrowserTab, css, wait }
-import ./steps {
+import ../lineup { name_of }
+import ../rules/pattern { Pattern }
+import ../rules/stay { Stay }
+import ../steps {
   bars, open_game, paint_the_rest, prompt, send, shown_as_changed, tally, two_player_parade,
 }
 
@@ -183,7 +186,7 @@ test "every bar lies over its minutes and in its pattern's row, for all seven" {
   }
 }
 
-const style_sheet: [u8] = embed "../style.css"
+const style_sheet: [u8] = embed "../../style.css"
 
 test "each pattern is filled from a tile of its own, on a color that no other has" {
   tab = open_game("Two players, one screen")

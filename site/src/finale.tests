@@ -187,3 +187,18 @@ test "a puzzle that's given up rests as painted, unless Replay is pressed before
   wait(15s)
   expect painting_on_show(tab) == [if pause is none { "As painted" } else { "With hindsight" }]
 }
+
+test "a click on the chart before a failed puzzle is repainted rests there, with hindsight" {
+  tab = open_puzzle("Two pots")
+  tab.click("Hearts")
+  wait(1s)
+  expect painting_on_show(tab) == ["As painted"]
+  tab.point_at(css(".lens"), 15.5, 0.5)
+  tab.pointer_down()
+  tab.pointer_up()
+  wait(10s)
+  expect painting_on_show(tab) == ["With hindsight"] and tab.value("Minute in the ring") == "15"
+  expect bars(tab)[3] == "Domino, 14 to 20, Dapple" and tab.texts(css(".bar.marked")) == ["Domino"]
+  expect tab.texts(css(".bar[aria-description]")) == ["Domino"]
+  expect tab.attribute(css(".bar.marked"), "aria-description") == "Its coat had to change"
+}

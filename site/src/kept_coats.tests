@@ -1,8 +1,8 @@
 // Hindsight keeps the painter's coats wherever it can, and the finale shows which had to change.
 import test_tabs { BrowserTab, css, wait }
 import ./steps {
-  bars, open_game, open_puzzle, paint, paint_topmost, painting_on_show, prompt, ring, send,
-  shown_as_changed, tally, two_player_parade, wait_for_repainting_to_start,
+  bars, open_game, open_puzzle, paint, paint_the_rest, paint_topmost, painting_on_show, prompt,
+  ring, send, shown_as_changed, tally, two_player_parade, wait_for_repainting_to_start,
 }
 
 with test_tabs
@@ -92,4 +92,23 @@ test "a changed horse's own bar shows that, though another bar covers its outlin
   expect shown_as_changed(tab) == ["Apple", "Biscuit"] and tab.count(css(".trace")) == 2
   tab.click("As painted")
   expect shown_as_changed(tab) == []
+}
+
+// Many paintings change just 24 of these coats, so this holds hindsight to its choice among them.
+test "of the paintings that tie, hindsight always takes the same one" {
+  set_time_limit(2m)
+  tab = open_game("Play against The Great Trotter")
+  paint_the_rest(tab)
+  painted = bars(tab)
+  tab.click("With hindsight")
+  kept = bars(tab).filter(bar => painted.has(bar))
+  wearing = ["Dapple", "Leopard", "Stars"].map(coat => {
+    kept.filter(bar => bar.ends_with(coat)).map(bar => "{bar.cut(',').0}").join(" ")
+  })
+
+  expect kept.size == 12
+  expect wearing
+    == ["Biscuit Domino Indigo Kipper Rhubarb Toffee Yarrow Acorn", "Maple Comet", "Ginger Willow"]
+  tab.type("Minute in the ring", "2")
+  expect ring(tab) == "In the ring: Apple in Stars, Ember in Dapple, Gumdrop in Leopard"
 }

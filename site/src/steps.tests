@@ -18,6 +18,11 @@ pub fn shown_as_changed(tab: BrowserTab) -> List<Text> {
   names
 }
 
+// The ribbon on the opening screen, as "Your best: Gold".
+pub fn best_against(tab: BrowserTab, name: Str) -> Text? {
+  tab.attribute("Play against {name}", "title")
+}
+
 pub fn ring(tab: BrowserTab) -> Text { tab.attribute(css(".ring"), "aria-label") else "" }
 
 // The prompt's heading and the line below it.
@@ -53,13 +58,18 @@ pub fn wait_for_either_role() { wait_for_ringmaster() }
 // From the end of a game until just after the repainting has started by itself.
 pub fn wait_for_repainting_to_start() { wait(2100ms) }
 
-// Sends a horse with the slider, which needs no layout, and waits for the page to paint it.
-pub fn send(tab: BrowserTab, enters: Int, leaves: Int) {
+// Sketches a stay with the slider, which needs no layout.
+pub fn sketch(tab: BrowserTab, enters: Int, leaves: Int) {
   // A slider that isn't moved sketches nothing, so this moves it even for the same stay again.
   tab.type("Enters", "0")
   tab.type("Leaves", "0")
   tab.type("Leaves", "{leaves}")
   tab.type("Enters", "{enters}")
+}
+
+// Sends a horse, and waits for the page to paint it.
+pub fn send(tab: BrowserTab, enters: Int, leaves: Int) {
+  sketch(tab, enters, leaves)
   tab.click("Send in")
   wait_for_painter()
 }
@@ -89,6 +99,13 @@ pub fn paint_the_rest(tab: BrowserTab) {
   while not tab.is_visible("Play again") {
     wait_for_ringmaster()
     paint_topmost(tab)
+  }
+}
+
+// Against Dot, these eight horses force four patterns, with only two in the ring at once.
+pub fn send_four_pattern_trap(tab: BrowserTab, start: Int = 0) {
+  for (enters, leaves) in [(0, 1), (2, 3), (4, 5), (6, 7), (0, 2), (5, 7), (1, 4), (3, 6)] {
+    send(tab, start + enters, start + leaves)
   }
 }
 

@@ -1,5 +1,5 @@
 import test_tabs { css }
-import ../steps { bars, open_game, send, wait_for_ringmaster }
+import ../steps { bars, open_game, send, send_four_pattern_trap, wait_for_ringmaster }
 
 with test_tabs
 
@@ -22,11 +22,7 @@ test "the example's pictures have the patterns that their captions count" {
 test "the spoiler's recipe forces seven patterns from Dot" {
   set_time_limit(2m)
   tab = open_game("Play against Dot")
-  for start in [0, 8, 16, 24] {
-    for (enters, leaves) in [(0, 1), (2, 3), (4, 5), (6, 7), (0, 2), (5, 7), (1, 4), (3, 6)] {
-      send(tab, start + enters, start + leaves)
-    }
-  }
+  for start in [0, 8, 16, 24] { send_four_pattern_trap(tab, start: start) }
 
   for (enters, leaves) in [(0, 8), (23, 31), (7, 16), (15, 24)] { send(tab, enters, leaves) }
 

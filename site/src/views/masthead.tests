@@ -1,5 +1,5 @@
-import test_tabs { wait }
-import ../steps { bars, open_game, open_puzzle, send, to_puzzles, wait_for_ringmaster }
+import test_tabs { css, wait }
+import ../steps { bars, open_game, open_puzzle, send, sketch, to_puzzles, wait_for_ringmaster }
 
 with test_tabs
 
@@ -79,4 +79,32 @@ test "leaving a puzzle asks only once the player has moved" {
   expect bars(tab).size == 4
   tab.reload()
   expect tab.browser_messages() == ["Leave site?"]
+}
+
+test "neither a reload nor New game asks until a horse has been painted" {
+  tab = open_game("Two players, one screen")
+  send(tab, 0, 5)
+  expect bars(tab) == ["Apple, 0 to 5, unpainted"]
+  if each(false, true) { tab.reload() } else { tab.click("New game") }
+  expect tab.is_visible("Two players, one screen") and tab.browser_messages() == []
+
+  tab.click("Two players, one screen")
+  send(tab, 0, 5)
+  tab.click("Moons")
+  tab.click("New game")
+  expect tab.is_visible("It isn't finished, so it won't be kept or win a ribbon.")
+  tab.click("Keep playing")
+  tab.reload()
+  expect tab.browser_messages() == ["Leave site?"]
+}
+
+test "a puzzle that's solved behind the question about leaving keeps its star" {
+  tab = open_puzzle("Meet them all")
+  sketch(tab, 8, 15)
+  tab.click("Send in")
+  tab.click("Puzzles")
+  wait(2s)
+  expect tab.is_visible("Leave this parade?") and tab.texts(css(".award")) == ["Gold star!"]
+  tab.click("Leave")
+  expect tab.attribute("Meet them all", "title") == "Your best: Gold"
 }

@@ -1,53 +1,16 @@
-// One game: who plays each role, whose turn it is, and how it ends.
+// One game: whose turn it is, the moves that it takes, and how it ends.
 import random { Rng }
-import ./players/flawless { best_pattern, best_stay }
-import ./players/grand_proof {
-  is_on_script, stays_on_script, the_script_forces_seven, the_script_has_room,
-}
+import ./cast { Cast }
+import ./players/grand_promise { painting_keeps_to_the_script, trotter_always_has_a_horse }
+import ./players/grand_proof { is_on_script }
 import ./players/grand_script { script }
-import ./players/painters { Painter, thrifty_choices }
-import ./players/ringmasters { Ringmaster }
+import ./players/painters { thrifty_choices }
 import ./players/solver { Position }
-import ./puzzles/puzzle { Hint, Puzzle }
-import ./rules/forcing { can_force, is_forcing, may_send }
+import ./puzzles/automaton { holds_out }
+import ./puzzles/puzzle { Hint }
 import ./rules/parade { Horse, Parade }
 import ./rules/pattern { Pattern }
 import ./rules/stay { Stay, show_minutes }
-
-// A person who plays the ringmaster has a few more horses than a perfect schedule needs.
-pub const full_stable = 40
-
-// The page's players. A role that's none is played by a person, except that a puzzle has an
-// opponent of its own.
-pub data Cast { ringmaster: Ringmaster? = none, painter: Painter? = none, puzzle: Puzzle? = none }
-  where puzzle is none or (ringmaster is none and painter is none)
-
-pub fn Cast.horses(self) -> Int { @puzzle?.horses() else @ringmaster?.horses else full_stable }
-
-pub fn Cast.person_sends(self) -> Bool {
-  claim result
-    == if @puzzle is some(puzzle) { puzzle.given.waiting is none } else { @ringmaster is none }
-
-  @ringmaster is none and @puzzle?.role() != some(:painter)
-}
-
-pub fn Cast.person_paints(self) -> Bool {
-  claim result
-    == if @puzzle is some(puzzle) { puzzle.given.waiting is not none } else { @painter is none }
-
-  @painter is none and @puzzle?.role() != some(:ringmaster)
-}
-
-const puzzle_opponent = "The Automaton"
-
-// The name of the page's player in this role, if it has one.
-pub fn Cast.ringmaster_label(self) -> Str? {
-  if @person_sends() { none } else { @ringmaster?.label else puzzle_opponent }
-}
-
-pub fn Cast.painter_label(self) -> Str? {
-  if @person_paints() { none } else { @painter?.label else puzzle_opponent }
-}
 
 pub type Ending = all_patterns | target_reached | stable_empty | ring_full | closed
 pub type Turn = ringmaster | painter | over(Ending)
@@ -281,95 +244,11 @@ pub fn Game.play_page(edit self, edit rng: Rng) {
   proof trotter_always_has_a_horse(self)
   proof painting_keeps_to_the_script(self)
   if @cast.puzzle is some(puzzle) {
-    if @page_may_move() { answer(edit @parade, puzzle) }
+    if @page_may_move() { automaton.answer(edit @parade, puzzle) }
   } else if @turn() == :ringmaster and @cast.ringmaster is some(ringmaster) {
     stay = ringmaster.choose(@parade, edit rng) else panic("the ringmaster has no horse to send")
     if not @parade.send(stay) { panic("the ringmaster chose a stay that isn't allowed") }
   } else if @cast.painter is some(painter) and painter.choose(@parade, edit rng) is some(pattern) {
     if not @parade.paint(pattern) { panic("the painter chose a pattern that isn't allowed") }
-  }
-}
-
-// Whether no other way to paint the stay would have lasted for more of the puzzle's horses.
-spec fn holds_out(before: [Horse], stay: Stay, after: [Horse], puzzle: Puzzle) -> Bool {
-  every later in 0..puzzle.horses() - before.size {
-    is_forcing(before, stay, puzzle.target, later) or not can_force(after, puzzle.target, later)
-  }
-}
-
-// The move of a puzzle's opponent.
-fn answer(edit parade: Parade, puzzle: Puzzle) {
-  proved require parade.horses.size < puzzle.horses()
-  proved require parade.waiting is not none
-    or (parade.patterns_used() < puzzle.target
-      and any minute in 0..show_minutes { parade.crowd(minute) < 3 })
-  claim match old parade.waiting {
-    some(stay) => parade.waiting is none
-      and parade.horses.last() is some(horse)
-      and parade.horses == old parade.horses + [Horse { stay, pattern: horse.pattern }]
-      and holds_out(old parade.horses, stay, parade.horses, puzzle)
-    none => parade.waiting is not none and parade.horses == old parade.horses
-  }
-
-  claim puzzle.is_winnable(parade.horses, parade.waiting)
-    == puzzle.is_winnable(old parade.horses, old parade.waiting)
-  claim never panics except ["deep recursion"]
-  claim terminates
-
-  position = Position(parade, parade.horses.size)
-  left = puzzle.horses() - parade.horses.size
-  if parade.waiting is some(stay) {
-    pattern = best_pattern(position, stay, puzzle.target, left) else panic("no pattern fits")
-    if not parade.paint(pattern) { panic("the opponent chose a pattern that isn't allowed") }
-  } else {
-    prove every minute in 0..show_minutes {
-      parade.crowd(minute) >= 3
-        or may_send(position.horses, Stay { enters: minute, leaves: minute + 1 })
-    }
-
-    stay = best_stay(position, puzzle.target, left) else panic("there's no room for a horse")
-    prove any pattern: Pattern { not parade.is_worn(pattern) }
-    prove every minute in stay.enters..stay.leaves { parade.crowd(minute) < 3 }
-    if not parade.send(stay) { panic("the opponent chose a stay that isn't allowed") }
-  }
-}
-
-// Whoever paints, a game against The Great Trotter can end only with all seven patterns.
-pub proof fn trotter_always_gets_seven(game: Game) {
-  require game.cast.ringmaster == some(:grand)
-  claim game.parade.horses.size <= 36
-  claim if game.is_over() { game.parade.patterns_used() == 7 }
-
-  trotter_always_has_a_horse(game)
-}
-
-proof fn trotter_always_has_a_horse(game: Game) {
-  spec parade = game.parade
-  claim if game.cast.ringmaster == some(:grand)
-      and parade.waiting is none
-      and parade.patterns_used() < 7 {
-    script(parade.horses).get(parade.horses.size) is some(next)
-      and every minute in next.enters..next.leaves { parade.crowd(minute) < 3 }
-  }
-
-  if game.cast.ringmaster != some(:grand) or parade.waiting is not none { return }
-  if script(parade.horses).get(parade.horses.size) is some(next) {
-    the_script_has_room(parade, next)
-  } else {
-    the_script_forces_seven(parade)
-  }
-}
-
-proof fn painting_keeps_to_the_script(game: Game) {
-  claim if game.cast.ringmaster == some(:grand) and game.parade.waiting is some(stay) {
-    every pattern: Pattern { is_on_script(game.parade.horses + [Horse { stay, pattern }]) }
-  }
-
-  if game.cast.ringmaster == some(:grand) and game.parade.waiting is some(stay) {
-    prove every pattern: Pattern {
-      is_on_script(game.parade.horses + [Horse { stay, pattern }])
-    } by {
-      stays_on_script(game.parade.horses, Horse { stay, pattern })
-    }
   }
 }

@@ -1,3 +1,5 @@
+import ./players/painters { Painter }
+import ./players/ringmasters { Ringmaster }
 import ./rules/helpers { stay }
 
 fn play(edit game: Game, next: Stay, pattern: Pattern) {

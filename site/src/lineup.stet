@@ -1,5 +1,6 @@
 // The horses as the page shows them, with their names.
-import ./game { Game, full_stable }
+import ./cast { full_stable }
+import ./game { Game }
 import ./rules/closest { changes }
 import ./rules/hindsight { hindsight_uses_the_fewest, is_proper, repaint }
 import ./rules/parade { Parade }

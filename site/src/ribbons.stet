@@ -1,6 +1,7 @@
 // The ribbons that a person can win against each of the page's players.
 import json { Json }
-import ./game { Cast, Game }
+import ./cast { Cast }
+import ./game { Game }
 
 pub table Ribbon | label: Str {
   gold           | "Gold"

@@ -1,7 +1,7 @@
 // The game that's on the page. Only this file can assign to it, so keep tasks and views out of
 // here: they then have to go through Sitting's methods, and can't put back an earlier copy.
 import random
-import ./game { Cast }
+import ./cast { Cast }
 import ./lineup
 import ./puzzles/puzzle { Hint }
 import ./rules/pattern { Pattern }

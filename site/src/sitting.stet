@@ -1,6 +1,7 @@
 // The game that a page holds, and the only ways in which it can be changed or replaced.
 import random { Rng }
-import ./game { Cast, Game, keeps_horses }
+import ./cast { Cast }
+import ./game { Game, keeps_horses }
 import ./puzzles/puzzle { Hint }
 import ./rules/pattern { Pattern }
 import ./rules/stay { Stay }

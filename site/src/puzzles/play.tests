@@ -1,6 +1,7 @@
 // Puzzles played to the end, through a Game's own moves.
 import random
-import ../game { Cast, Game }
+import ../cast { Cast }
+import ../game { Game }
 import ../rules/helpers { stay }
 import ./book { puzzles }
 import ./puzzle { Hint }

@@ -1,5 +1,5 @@
 // A puzzle: a parade that has already begun, a goal, and a few horses to meet it with.
-import ../game { full_stable }
+import ../cast { full_stable }
 import ../players/flawless { winning_pattern, winning_stay }
 import ../players/solver { Position, Target }
 import ../rules/forcing { can_force, is_forcing, may_paint, may_send }

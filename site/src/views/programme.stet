@@ -3,7 +3,7 @@ import ../art/figure { Figure, Look, Portrait, painter_look, ringmaster_look }
 import ../art/medal { Medal }
 import ../art/rosette { Rosette }
 import ../backstage
-import ../game { Cast }
+import ../cast { Cast }
 import ../lineup { Performer }
 import ../players/painters { Painter }
 import ../players/ringmasters { Ringmaster }

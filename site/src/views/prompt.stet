@@ -1,6 +1,6 @@
 // The strip above the chart, which says whose turn it is and what they can do.
 import ../finale
-import ../game { Cast }
+import ../cast { Cast }
 import ../puzzles/book { next_puzzle }
 import ../puzzles/puzzle { Puzzle }
 import ../rules/hindsight { repaint }

@@ -20,7 +20,7 @@ claim never uses Sitting.new except [show.sitting]
 // A person's unfinished parade is put away only once they've agreed to that.
 claim before Sitting.leave(sitting) {
   game = sitting.game
-  is_watched = game.cast.ringmaster is not none and game.cast.painter is not none
+  is_watched = game.cast.ringmaster != :person and game.cast.painter != :person
   is_untouched = match game.cast.puzzle {
     some(puzzle) => game.parade == puzzle.given
     none => game.parade.horses.is_empty()

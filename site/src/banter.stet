@@ -47,37 +47,39 @@ fn automaton_line(game: Game) -> Text {
 }
 
 pub fn from_ringmaster(game: Game) -> Text? {
-  if game.cast.puzzle?.role() == :painter { return automaton_line(game) }
-  ringmaster = try game.cast.ringmaster
-  parade = game.parade
-  mood: Mood = if game.is_over() {
-    if parade.patterns_used() > 4 { :pleased } else { :beaten }
-  } else if parade.horses.is_empty() {
-    :opening
-  } else if is_cornered(parade) {
-    :new_pattern
-  } else {
-    :idle
+  match game.cast.ringmaster {
+    :person => none
+    :character(ringmaster) => ringmaster_line(ringmaster, ringmaster_mood(game))
+    :automaton => automaton_line(game)
   }
-
-  ringmaster_line(ringmaster, mood)
 }
 
 pub fn from_painter(game: Game) -> Text? {
-  if game.cast.puzzle?.role() == :ringmaster { return automaton_line(game) }
-  painter = try game.cast.painter
+  match game.cast.painter {
+    :person => none
+    :character(painter) => painter_line(painter, painter_mood(game))
+    :automaton => automaton_line(game)
+  }
+}
+
+fn ringmaster_mood(game: Game) -> Mood {
   parade = game.parade
-  mood: Mood = if game.is_over() {
-    if parade.patterns_used() > 4 { :beaten } else { :pleased }
-  } else if parade.horses.size <= 1 {
-    :opening
-  } else if has_just_opened_a_pot(parade) {
-    :new_pattern
-  } else {
-    :idle
+  if game.is_over() {
+    return if parade.patterns_used() > 4 { :pleased } else { :beaten }
   }
 
-  painter_line(painter, mood)
+  if parade.horses.is_empty() { return :opening }
+  if is_cornered(parade) { :new_pattern } else { :idle }
+}
+
+fn painter_mood(game: Game) -> Mood {
+  parade = game.parade
+  if game.is_over() {
+    return if parade.patterns_used() > 4 { :beaten } else { :pleased }
+  }
+
+  if parade.horses.size <= 1 { return :opening }
+  if has_just_opened_a_pot(parade) { :new_pattern } else { :idle }
 }
 
 fn is_cornered(parade: Parade) -> Bool {

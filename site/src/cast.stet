@@ -6,34 +6,56 @@ import ./puzzles/puzzle { Puzzle }
 // A person who plays the ringmaster has a few more horses than a perfect schedule needs.
 pub const full_stable = 40
 
-// The page's players. A role that's none is played by a person, except that a puzzle has an
-// opponent of its own.
-pub data Cast { ringmaster: Ringmaster? = none, painter: Painter? = none, puzzle: Puzzle? = none }
-  where puzzle is none or (ringmaster is none and painter is none)
+// Who has a role: a person, one of the page's characters, or The Automaton, who plays only puzzles.
+pub type Player<T> = person | character(T) | automaton
 
-pub fn Cast.horses(self) -> Int { @puzzle?.horses() else @ringmaster?.horses else full_stable }
+pub data Cast {
+  ringmaster: Player<Ringmaster> = :person,
+  painter: Player<Painter> = :person,
+  puzzle: Puzzle? = none,
+}
+  // A puzzle sets a person against The Automaton. The person paints if it begins with a horse
+  // waiting.
+  where match puzzle {
+    none => ringmaster != :automaton and painter != :automaton
+    some(posed) => if posed.given.waiting is none {
+      ringmaster == :person and painter == :automaton
+    } else {
+      ringmaster == :automaton and painter == :person
+    }
+  }
 
-pub fn Cast.person_sends(self) -> Bool {
-  claim result
-    == if @puzzle is some(puzzle) { puzzle.given.waiting is none } else { @ringmaster is none }
+pub fn Cast.for_puzzle(puzzle: Puzzle) -> Cast {
+  claim result.puzzle == some(puzzle)
+  claim never panics
 
-  @ringmaster is none and @puzzle?.role() != some(:painter)
+  match puzzle.role() {
+    :ringmaster => Cast { painter: :automaton, puzzle }
+    :painter => Cast { ringmaster: :automaton, puzzle }
+  }
 }
 
-pub fn Cast.person_paints(self) -> Bool {
-  claim result
-    == if @puzzle is some(puzzle) { puzzle.given.waiting is not none } else { @painter is none }
-
-  @painter is none and @puzzle?.role() != some(:ringmaster)
+// The most horses that the game can have.
+pub fn Cast.horses(self) -> Int {
+  if @puzzle is some(puzzle) { return puzzle.horses() }
+  if @ringmaster is :character(ringmaster) { ringmaster.horses } else { full_stable }
 }
 
-const puzzle_opponent = "The Automaton"
+pub trait Character { stage_name(self) -> Str }
 
-// The name of the page's player in this role, if it has one.
-pub fn Cast.ringmaster_label(self) -> Str? {
-  if @person_sends() { none } else { @ringmaster?.label else puzzle_opponent }
+Ringmaster is Character {
+  fn stage_name(self) -> Str { @label }
 }
 
-pub fn Cast.painter_label(self) -> Str? {
-  if @person_paints() { none } else { @painter?.label else puzzle_opponent }
+Painter is Character {
+  fn stage_name(self) -> Str { @label }
+}
+
+// What the page calls this player. A person has no name.
+pub fn Player.label<T: Character>(self) -> Str? {
+  match self {
+    :person => none
+    :character(character) => character.stage_name()
+    :automaton => "The Automaton"
+  }
 }

@@ -25,8 +25,8 @@ pub type Game {
   // No more horses are sent than the stable holds.
   claim @parade.horses.size + Int(@parade.waiting is not none) <= @cast.horses()
   // Only a person ends a parade early, and The Great Trotter's parade is always his plan's.
-  claim not @is_closed or @cast.person_sends()
-  claim if @cast.ringmaster == some(:grand) {
+  claim not @is_closed or @cast.ringmaster == :person
+  claim if @cast.ringmaster == :character(:grand) {
     is_on_script(@parade.horses)
       and (@parade.waiting is none
         or @parade.waiting == script(@parade.horses).get(@parade.horses.size))
@@ -112,14 +112,14 @@ fn has_room(parade: Parade) -> Bool {
 
 pub fn Game.is_over(self) -> Bool { @turn() is :over(_) }
 
-pub fn Game.person_may_send(self) -> Bool { @turn() == :ringmaster and @cast.person_sends() }
+pub fn Game.person_may_send(self) -> Bool { @turn() == :ringmaster and @cast.ringmaster == :person }
 
-pub fn Game.person_may_paint(self) -> Bool { @turn() == :painter and @cast.person_paints() }
+pub fn Game.person_may_paint(self) -> Bool { @turn() == :painter and @cast.painter == :person }
 
 pub fn Game.page_may_move(self) -> Bool {
   claim result == match @turn() {
-    :ringmaster => not @cast.person_sends()
-    :painter => not @cast.person_paints()
+    :ringmaster => @cast.ringmaster != :person
+    :painter => @cast.painter != :person
     :over(_) => false
   }
 
@@ -129,7 +129,7 @@ pub fn Game.page_may_move(self) -> Bool {
 // Whether a person has played a part in this game, and it isn't finished.
 pub fn Game.has_work_to_lose(self) -> Bool {
   if @cast.puzzle is some(puzzle) { return @parade != puzzle.given and not @is_over() }
-  is_watched = @cast.ringmaster is not none and @cast.painter is not none
+  is_watched = @cast.ringmaster != :person and @cast.painter != :person
   not (is_watched or @is_over() or @parade.horses.is_empty())
 }
 
@@ -140,7 +140,7 @@ pub fn Game.is_solved(self) -> Bool {
       :painter => @parade.patterns_used() < puzzle.target
     })
 
-  @is_over() and @cast.puzzle is not none and @has_reached_target() == @cast.person_sends()
+  @is_over() and @cast.puzzle is not none and @has_reached_target() == (@cast.ringmaster == :person)
 }
 
 pub fn Game.is_failed(self) -> Bool { @cast.puzzle is not none and @is_over() and not @is_solved() }
@@ -170,7 +170,7 @@ spec fn was_painted(earlier: Game, later: Game, pattern: Pattern) -> Bool {
 
 pub fn Game.send(edit self, stay: Stay) -> Bool {
   spec fits = every minute in stay.enters..stay.leaves { old @parade.crowd(minute) < 3 }
-  claim result == (old @turn() == :ringmaster and @cast.person_sends() and fits)
+  claim result == (old @turn() == :ringmaster and @cast.ringmaster == :person and fits)
   claim if result { was_sent(old self, self, stay) } else { identical(self, old self) }
 
   @person_may_send() and @parade.send(stay)
@@ -178,7 +178,7 @@ pub fn Game.send(edit self, stay: Stay) -> Bool {
 
 pub fn Game.paint(edit self, pattern: Pattern) -> Bool {
   spec fits = old @parade.waiting is some(stay) and not old @parade.clashes(stay, pattern)
-  claim result == (@cast.person_paints() and fits)
+  claim result == (@cast.painter == :person and fits)
   claim if result { was_painted(old self, self, pattern) } else { identical(self, old self) }
 
   proof painting_keeps_to_the_script(self)
@@ -190,7 +190,7 @@ pub fn Game.may_close(self) -> Bool { @person_may_send() and not @parade.horses.
 
 pub fn Game.close(edit self) {
   spec is_allowed =
-    old @turn() == :ringmaster and old @cast.person_sends() and old @parade.horses.size > 0
+    old @turn() == :ringmaster and old @cast.ringmaster == :person and old @parade.horses.size > 0
   claim if is_allowed { @turn() == :over(:closed) } else { identical(self, old self) }
   claim identical(@parade, old @parade)
 
@@ -245,10 +245,11 @@ pub fn Game.play_page(edit self, edit rng: Rng) {
   proof painting_keeps_to_the_script(self)
   if @cast.puzzle is some(puzzle) {
     if @page_may_move() { automaton.answer(edit @parade, puzzle) }
-  } else if @turn() == :ringmaster and @cast.ringmaster is some(ringmaster) {
+  } else if @turn() == :ringmaster and @cast.ringmaster is :character(ringmaster) {
     stay = ringmaster.choose(@parade, edit rng) else panic("the ringmaster has no horse to send")
     if not @parade.send(stay) { panic("the ringmaster chose a stay that isn't allowed") }
-  } else if @cast.painter is some(painter) and painter.choose(@parade, edit rng) is some(pattern) {
+  } else if @cast.painter is :character(painter)
+      and painter.choose(@parade, edit rng) is some(pattern) {
     if not @parade.paint(pattern) { panic("the painter chose a pattern that isn't allowed") }
   }
 }

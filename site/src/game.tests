@@ -8,13 +8,13 @@ fn play(edit game: Game, next: Stay, pattern: Pattern) {
 
 test "a person can't move for the page, nor the page for a person" {
   var rng = random.new(1)
-  var game = Game(Cast { painter: :hasty })
+  var game = Game(Cast { painter: :character(:hasty) })
   game.play_page(edit rng)
   expect game.send(stay(0, 3)) and not game.paint(:moons)
   game.play_page(edit rng)
   expect game.parade.painting() == [:dapple]
 
-  game = Game(Cast { ringmaster: :carefree })
+  game = Game(Cast { ringmaster: :character(:carefree) })
   expect not game.send(stay(0, 3))
   game.play_page(edit rng)
   game.play_page(edit rng)
@@ -58,7 +58,11 @@ test "the ringmaster can close the parade, but not while it's empty or a horse i
 
 test "the page can play any two of its players against each other to the end" {
   var rng = random.new(7)
-  var game = Game(Cast { ringmaster: Ringmaster.all[each(0..3)], painter: Painter.all[each(0..3)] })
+  var game = Game(Cast {
+    ringmaster: :character(Ringmaster.all[each(0..3)]),
+    painter: :character(Painter.all[each(0..3)]),
+  })
+
   while game.page_may_move() { game.play_page(edit rng) }
 
   expect game.turn() is :over(:stable_empty) | :over(:all_patterns)
@@ -115,7 +119,7 @@ test "two people's moves are taken and refused just as a plain list says" (moves
 test "The Great Trotter gets all seven from a person, whatever is pressed" (
   presses: List<Pattern>,
 ) {
-  var rng = random.new(1), game = Game(Cast { ringmaster: :grand })
+  var rng = random.new(1), game = Game(Cast { ringmaster: :character(:grand) })
   while not game.is_over() {
     game.play_page(edit rng)
     pressed = presses.get(game.parade.horses.size) else :dapple

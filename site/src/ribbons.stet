@@ -13,14 +13,14 @@ Ribbon is Json
 
 pub type Goal = force(patterns: Int) | keep_to(patterns: Int) | last(horses: Int)
 
-// There are no ribbons unless it's one person against the page.
+// There are no ribbons unless it's one person against one of the page's characters.
 pub fn goal(cast: Cast, ribbon: Ribbon) -> Goal? {
   steps_down = Int(ribbon)
   match (cast.ringmaster, cast.painter) {
-    (none, some(_)) => Goal.force(7 - steps_down)
-    (some(:carefree), none) => Goal.keep_to(3 + steps_down)
-    (some(:sly), none) => Goal.keep_to(4 + steps_down)
-    (some(:grand), none) => Goal.last(36 - 8 * steps_down)
+    (:person, :character(_)) => Goal.force(7 - steps_down)
+    (:character(:carefree), :person) => Goal.keep_to(3 + steps_down)
+    (:character(:sly), :person) => Goal.keep_to(4 + steps_down)
+    (:character(:grand), :person) => Goal.last(36 - 8 * steps_down)
     else => none
   }
 }
@@ -44,10 +44,10 @@ pub fn standing(game: Game) -> Ribbon? {
   spec patterns = game.parade.patterns_used()
   spec horses = game.parade.horses.size
   claim result == match (game.cast.ringmaster, game.cast.painter) {
-    (none, some(_)) => best_of(patterns == 7, patterns == 6, patterns == 5)
-    (some(:carefree), none) => best_of(patterns <= 3, patterns == 4, patterns == 5)
-    (some(:sly), none) => best_of(patterns <= 4, patterns == 5, patterns == 6)
-    (some(:grand), none) => best_of(horses == 36, horses >= 28, horses >= 20)
+    (:person, :character(_)) => best_of(patterns == 7, patterns == 6, patterns == 5)
+    (:character(:carefree), :person) => best_of(patterns <= 3, patterns == 4, patterns == 5)
+    (:character(:sly), :person) => best_of(patterns <= 4, patterns == 5, patterns == 6)
+    (:character(:grand), :person) => best_of(horses == 36, horses >= 28, horses >= 20)
     else => none
   }
 
@@ -80,7 +80,14 @@ pub Shelf is Json
 
 pub fn Shelf.new() -> Shelf { Shelf {} }
 
-fn opponent(cast: Cast) -> Text { cast.ringmaster?.name else cast.painter?.name else "" }
+// The name that a ribbon against this cast's character is saved under.
+fn opponent(cast: Cast) -> Text {
+  match (cast.ringmaster, cast.painter) {
+    (:character(ringmaster), _) => ringmaster.name
+    (_, :character(painter)) => painter.name
+    else => ""
+  }
+}
 
 pub fn Shelf.against(self, cast: Cast) -> Ribbon? { @best.get(opponent(cast)) }
 

@@ -55,10 +55,10 @@ table reason(ending: Ending) -> Str {
 }
 
 pub fn outcome(game: Game, ending: Ending) -> Text {
-  who = match (game.cast.person_sends(), game.cast.person_paints()) {
-    (true, false) => "You forced"
-    (false, true) => "You used"
-    else => "{game.cast.painter_label() else "The painter"} used"
+  who = match (game.cast.ringmaster, game.cast.painter) {
+    (:person, :person) => "The painter used"
+    (:person, _) => "You forced"
+    (_, painter) => "{painter.label() else "You"} used"
   }
 
   news = if game.is_solved() {

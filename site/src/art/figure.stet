@@ -1,4 +1,5 @@
 // The people. Each is one of two costumes, with a few features of their own and colors from CSS.
+import ../cast { Player }
 import ../players/painters { Painter }
 import ../players/ringmasters { Ringmaster }
 
@@ -18,18 +19,20 @@ pub table Look | is_painter: Bool | feature: Feature {
   careful      | true             | :beard
 }
 
-pub table ringmaster_look(ringmaster: Ringmaster?) -> Look {
-  none            => :ringmaster
-  some(:carefree) => :carefree
-  some(:sly)      => :sly
-  some(:grand)    => :grand
+pub table ringmaster_look(player: Player<Ringmaster>) -> Look {
+  :person               => :ringmaster
+  :automaton            => :tin_master
+  :character(:carefree) => :carefree
+  :character(:sly)      => :sly
+  :character(:grand)    => :grand
 }
 
-pub table painter_look(painter: Painter?) -> Look {
-  none             => :painter
-  some(:whimsical) => :whimsical
-  some(:hasty)     => :hasty
-  some(:careful)   => :careful
+pub table painter_look(player: Player<Painter>) -> Look {
+  :person                => :painter
+  :automaton             => :tin_painter
+  :character(:whimsical) => :whimsical
+  :character(:hasty)     => :hasty
+  :character(:careful)   => :careful
 }
 
 pub view Figure(look: Look) {

@@ -8,7 +8,7 @@ import ./grand_script { script }
 
 // Whoever paints, a game against The Great Trotter can end only with all seven patterns.
 pub proof fn trotter_always_gets_seven(game: Game) {
-  require game.cast.ringmaster == some(:grand)
+  require game.cast.ringmaster == :character(:grand)
   claim game.parade.horses.size <= 36
   claim if game.is_over() { game.parade.patterns_used() == 7 }
 
@@ -17,14 +17,14 @@ pub proof fn trotter_always_gets_seven(game: Game) {
 
 pub proof fn trotter_always_has_a_horse(game: Game) {
   spec parade = game.parade
-  claim if game.cast.ringmaster == some(:grand)
+  claim if game.cast.ringmaster == :character(:grand)
       and parade.waiting is none
       and parade.patterns_used() < 7 {
     script(parade.horses).get(parade.horses.size) is some(next)
       and every minute in next.enters..next.leaves { parade.crowd(minute) < 3 }
   }
 
-  if game.cast.ringmaster != some(:grand) or parade.waiting is not none { return }
+  if game.cast.ringmaster != :character(:grand) or parade.waiting is not none { return }
   if script(parade.horses).get(parade.horses.size) is some(next) {
     the_script_has_room(parade, next)
   } else {
@@ -33,11 +33,11 @@ pub proof fn trotter_always_has_a_horse(game: Game) {
 }
 
 pub proof fn painting_keeps_to_the_script(game: Game) {
-  claim if game.cast.ringmaster == some(:grand) and game.parade.waiting is some(stay) {
+  claim if game.cast.ringmaster == :character(:grand) and game.parade.waiting is some(stay) {
     every pattern: Pattern { is_on_script(game.parade.horses + [Horse { stay, pattern }]) }
   }
 
-  if game.cast.ringmaster == some(:grand) and game.parade.waiting is some(stay) {
+  if game.cast.ringmaster == :character(:grand) and game.parade.waiting is some(stay) {
     prove every pattern: Pattern {
       is_on_script(game.parade.horses + [Horse { stay, pattern }])
     } by {

@@ -6,7 +6,7 @@ import ../rules/helpers { stay }
 import ./book { puzzles }
 import ./puzzle { Hint }
 
-pub fn attempt(number: Int) -> Game { Game(Cast { puzzle: puzzles[number] }) }
+pub fn attempt(number: Int) -> Game { Game(Cast.for_puzzle(puzzles[number])) }
 
 // Makes the player's move, and lets the opponent answer.
 pub fn play(edit game: Game, move: Hint, seed: u64 = 1) {

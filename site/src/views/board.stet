@@ -21,7 +21,7 @@ pub view Board() {
       </p>
       <p class="crowd-label">"In the ring"</p>
       for pattern in Pattern.all { <Pot pattern={pattern}/> }
-      if not show.game.is_over() and show.game.cast.person_sends() { <sketch.HandleLabels/> }
+      if not show.game.is_over() and show.game.cast.ringmaster == :person { <sketch.HandleLabels/> }
     </div>
     <ScrollGuard
       state={(sketch.snapshot, finale.snapshot)}
@@ -34,7 +34,7 @@ pub view Board() {
       <Track/>
       if show.game.is_over() {
         <Scrubber/>
-      } else if show.game.cast.person_sends() {
+      } else if show.game.cast.ringmaster == :person {
         <sketch.Handles/>
       }
     </ScrollGuard>
@@ -60,7 +60,7 @@ view Track() {
       <Review/>
     } else if show.game.person_may_paint() {
       <Offers/>
-    } else if show.game.cast.person_sends() {
+    } else if show.game.cast.ringmaster == :person {
       if sketch.stay is some(stay) { <Sketch stay={stay}/> }
       <sketch.Pad/>
     }

@@ -21,6 +21,8 @@ const poster_horses: List<Performer> = [
   Performer { number: 2, stay: first_minute, coat: :leopard },
 ]
 
+const watched_cast = Cast { ringmaster: :character(:grand), painter: :character(:whimsical) }
+
 // The list of puzzles takes the opponents' place, and is still there when a puzzle is left.
 pub var shows_puzzles = false
 
@@ -58,7 +60,7 @@ view PuzzleButton(puzzle: Puzzle) {
       if best is some(star) { "{terms}. {star.label} star. {puzzle.lesson}" } else { terms }
     }
     title={best.map(star => "Your best: {star.label}")}
-    on.click={show.start(Cast { puzzle })}
+    on.click={show.start(Cast.for_puzzle(puzzle))}
   >
     <span class="billing">
       <b>{puzzle.title}</b>
@@ -87,10 +89,10 @@ view Opponents() {
       <p>"Choose when each horse enters and leaves, and force out every pattern."</p>
       for painter in Painter.all {
         <Opponent
-          look={painter_look(painter)}
+          look={painter_look(:character(painter))}
           name={painter.label}
           habit={painter.habit}
-          cast={Cast { painter }}
+          cast={Cast { painter: :character(painter) }}
         />
       }
     </section>
@@ -99,18 +101,16 @@ view Opponents() {
       <p>"Paint each horse the moment it's sent, in as few patterns as you can."</p>
       for ringmaster in Ringmaster.all {
         <Opponent
-          look={ringmaster_look(ringmaster)}
+          look={ringmaster_look(:character(ringmaster))}
           name={ringmaster.label}
           habit={ringmaster.habit}
-          cast={Cast { ringmaster }}
+          cast={Cast { ringmaster: :character(ringmaster) }}
         />
       }
     </section>
     <footer>
       <button on.click={show.start(Cast {})}>"Two players, one screen"</button>
-      <button on.click={show.start(Cast { ringmaster: :grand, painter: :whimsical })}>
-        "Watch the page play itself"
-      </button>
+      <button on.click={show.start(watched_cast)}>"Watch the page play itself"</button>
     </footer>
   </div>
 }

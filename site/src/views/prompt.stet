@@ -31,7 +31,7 @@ pub view Prompt() {
       <PuzzleButtons puzzle={puzzle}/>
     } else if show.game.is_over() {
       <button class="primary" on.click={show.start(show.game.cast)}>"Play again"</button>
-    } else if show.game.cast.person_sends() {
+    } else if show.game.cast.ringmaster == :person {
       <RingmasterButtons/>
     } else if show.game.cast.puzzle is not none {
       <div class="buttons">
@@ -48,11 +48,11 @@ view PuzzleButtons(puzzle: Puzzle) {
   is_solved = show.game.is_solved()
 
   <div class="buttons">
-    <button class.primary={not is_solved} on.click={show.start(Cast { puzzle })}>
+    <button class.primary={not is_solved} on.click={show.start(Cast.for_puzzle(puzzle))}>
       "Try again"
     </button>
     if next_puzzle(puzzle) is some(next) {
-      <button class.primary={is_solved} on.click={show.start(Cast { puzzle: next })}>
+      <button class.primary={is_solved} on.click={show.start(Cast.for_puzzle(next))}>
         "Next puzzle"
       </button>
     }
@@ -66,7 +66,7 @@ view Waiting(who: Str, doing: Str) {
 view RingmasterTurn() {
   parade = show.game.parade
 
-  if show.game.cast.ringmaster_label() is some(name) {
+  if show.game.cast.ringmaster.label() is some(name) {
     <Waiting who={name} doing="choosing the next stay"/>
   } else if sketch.stay is some(stay) {
     <h2>"{wording.next_name(parade)} would stay from {stay.enters} to {stay.leaves}"</h2>
@@ -105,7 +105,7 @@ view PainterTurn() {
   parade = show.game.parade
   stay = parade.waiting else return
 
-  if show.game.cast.painter_label() is some(name) {
+  if show.game.cast.painter.label() is some(name) {
     <Waiting who={name} doing="painting {wording.next_name(parade)}"/>
   } else {
     <h2>"Paint {wording.next_name(parade)}, who stays from {stay.enters} to {stay.leaves}"</h2>

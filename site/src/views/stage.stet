@@ -8,19 +8,18 @@ import ./ring { Ring }
 
 pub view Stage() {
   cast = show.game.cast
-  role = cast.puzzle?.role()
 
   <div class="stage">
     <div class="scene"><Ring lineup={finale.performers} minute={finale.minute}/></div>
     <Corner
-      look={if role == :painter { :tin_master } else { ringmaster_look(cast.ringmaster) }}
-      name={cast.ringmaster_label() else if cast.person_paints() { "Ringmaster" } else { "You" }}
+      look={ringmaster_look(cast.ringmaster)}
+      name={cast.ringmaster.label() else if cast.painter == :person { "Ringmaster" } else { "You" }}
       speech={banter.from_ringmaster(show.game)}
       has_turn={show.turn == :ringmaster}
     />
     <Corner
-      look={if role == :ringmaster { :tin_painter } else { painter_look(cast.painter) }}
-      name={cast.painter_label() else if cast.person_sends() { "Painter" } else { "You" }}
+      look={painter_look(cast.painter)}
+      name={cast.painter.label() else if cast.ringmaster == :person { "Painter" } else { "You" }}
       speech={banter.from_painter(show.game)}
       has_turn={show.turn == :painter}
     />

@@ -2,9 +2,10 @@ import storage
 import widgets/dialog
 import widgets/shortcuts
 import ./art/coats { CoatTiles }
-import ./backstage
+import ./backstage  // Nothing in it is called, but its task makes the page's moves.
 import ./ribbons { Shelf, prize }
 import ./rules/pattern { Pattern }
+import ./saved_prizes
 import ./show
 import ./sitting { Sitting }
 import ./stars { StarChart, star_won }
@@ -39,17 +40,18 @@ claim before StarChart.add(_, puzzle, won) {
   any star_won(game) returned star { game.cast.puzzle == some(puzzle) and star == some(won) }
 }
 
-// Only `shelve` and `pin_star` save anything, and nothing makes an empty shelf or chart to save
-// over the real one.
+// Only these three functions save anything, and they do it through these two slots.
 claim never uses Storage.set except [
-  backstage.shelve,
-  backstage.saved_shelf,
-  backstage.pin_star,
-  backstage.saved_stars,
+  saved_prizes.take_in_earlier_ribbons,
+  saved_prizes.award_ribbon,
+  saved_prizes.award_star,
+  saved_prizes.saved_shelf,
+  saved_prizes.saved_stars,
 ]
 
-claim never uses Shelf.new except [backstage.saved_shelf]
-claim never uses StarChart.new except [backstage.saved_stars]
+// Nothing makes an empty shelf or chart to save over the real one.
+claim never uses Shelf.new except [saved_prizes.saved_shelf]
+claim never uses StarChart.new except [saved_prizes.saved_stars]
 
 // Every slot is in the one area that outlasts a browser that's killed.
 claim before storage.slot(area: area) { area == :unsent }

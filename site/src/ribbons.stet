@@ -100,8 +100,7 @@ pub fn Shelf.add(edit self, cast: Cast, won: Ribbon) {
     name == opponent(cast) or @best.get(name) == old @best.get(name)
   }
 
-  if @against(cast) is some(kept) and Int(kept) <= Int(won) { return }
-  @best[opponent(cast)] = won
+  @keep_better(opponent(cast), won)
 }
 
 // Keeps the better ribbon against each opponent, from either shelf.
@@ -112,10 +111,13 @@ pub fn Shelf.take_in(edit self, other: Shelf) {
       == best_of(held.has(some(:gold)), held.has(some(:silver)), held.has(some(:bronze)))
   }
 
-  for name, ribbon in other.best {
-    if @best.get(name) is some(kept) and Int(kept) <= Int(ribbon) { continue }
-    @best[name] = ribbon
-  }
+  for name, ribbon in other.best { @keep_better(name, ribbon) }
+}
+
+// Ribbons are numbered from the best down.
+fn Shelf.keep_better(edit self, name: Str, ribbon: Ribbon) {
+  if @best.get(name) is some(kept) and Int(kept) <= Int(ribbon) { return }
+  @best[name] = ribbon
 }
 
 // No two opponents share a place on the shelf.

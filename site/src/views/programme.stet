@@ -2,7 +2,6 @@
 import ../art/figure { Figure, Look, Portrait, painter_look, ringmaster_look }
 import ../art/medal { Medal }
 import ../art/rosette { Rosette }
-import ../backstage
 import ../cast { Cast }
 import ../lineup { Performer }
 import ../players/painters { Painter }
@@ -10,6 +9,7 @@ import ../players/ringmasters { Ringmaster }
 import ../puzzles/book { puzzles }
 import ../puzzles/puzzle { Puzzle, Role }
 import ../rules/stay { Stay }
+import ../saved_prizes
 import ../show
 import ./ring { Ring }
 
@@ -51,7 +51,7 @@ view Puzzles() {
 
 view PuzzleButton(puzzle: Puzzle) {
   terms = "{puzzle.goal()} with {puzzle.left.with_noun("horse", "horses")}"
-  best = backstage.star_chart.star_for(puzzle)
+  best = saved_prizes.star_chart.star_for(puzzle)
 
   <button
     class="plain opponent puzzle"
@@ -116,7 +116,7 @@ view Opponents() {
 }
 
 view Opponent(look: Look, name: Str, habit: Str, cast: Cast) {
-  best = backstage.shelf.against(cast)
+  best = saved_prizes.shelf.against(cast)
 
   <button
     class="plain opponent"

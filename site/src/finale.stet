@@ -2,7 +2,7 @@
 // and repainted with hindsight. None of it changes the game itself.
 import ./lineup
 import ./puzzles/blame { first_blunder }
-import ./rules/hindsight { peak }
+import ./rules/hindsight { fullest }
 import ./rules/stay { show_minutes }
 import ./show
 
@@ -26,10 +26,15 @@ live repainted_until: Int? = match @phase {
   :with_hindsight => show_minutes
 }
 
-// The horses and the minute that are on show, both during a game and after it.
-pub live performers = lineup.on_show(show.game, @repainted_until)
+// The horses that are drawn, during a game and after it. They have the stays of
+// `show.horses_as_painted`, but their coats follow the repainting.
+pub live horses_on_show = lineup.on_show(show.game, @repainted_until)
 
-pub live minute = if @phase == :curtain { lineup.spotlight(show.performers) } else { @playhead }
+pub live minute = if @phase == :curtain {
+  lineup.spotlight(show.horses_as_painted)
+} else {
+  @playhead
+}
 
 pub live blunder = first_blunder(show.game)
 
@@ -44,7 +49,7 @@ task raise_curtain {
 
   // The blame for a failed puzzle speaks of the painter's coats, so those are what's left on show.
   await sleep(2s)
-  repaint(ends_with_hindsight: not show.game.is_failed())
+  start_repainting(ends_with_hindsight: not show.game.is_failed())
 }
 
 task run_parade {
@@ -57,23 +62,23 @@ task run_parade {
   }
 
   // It comes to rest on the crowd that shows why no fewer patterns would do.
-  @playhead = peak(show.game.parade.horses).minute
+  @playhead = fullest(show.game.parade.horses).minute
   @phase = if @rests_on_hindsight { :with_hindsight } else { :as_painted }
 }
 
 // The parade hurries through the minutes in which no horse enters.
 fn time_on(minute: Int) -> Duration {
-  if show.performers.any(horse => horse.stay.enters == minute) { 480ms } else { 90ms }
+  if show.horses_as_painted.any(horse => horse.stay.enters == minute) { 480ms } else { 90ms }
 }
 
-pub fn repaint(ends_with_hindsight: Bool = true) {
+pub fn start_repainting(ends_with_hindsight: Bool = true) {
   @rests_on_hindsight = ends_with_hindsight
   @playhead = 0
   @phase = :repainting
 }
 
 pub fn compare(with_hindsight: Bool) {
-  if @phase is :curtain | :repainting { @playhead = peak(show.game.parade.horses).minute }
+  if @phase is :curtain | :repainting { @playhead = fullest(show.game.parade.horses).minute }
   @phase = if with_hindsight { :with_hindsight } else { :as_painted }
 }
 

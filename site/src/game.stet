@@ -7,7 +7,7 @@ import ./players/grand_script { script }
 import ./players/painters { thrifty_choices }
 import ./players/solver { Position }
 import ./puzzles/automaton { holds_out }
-import ./puzzles/puzzle { Hint }
+import ./puzzles/puzzle { Move }
 import ./rules/parade { Horse, Parade }
 import ./rules/pattern { Pattern }
 import ./rules/stay { Stay, show_minutes }
@@ -198,15 +198,15 @@ pub fn Game.close(edit self) {
 }
 
 // On a puzzle player's turn, notes that they've asked for help, and returns a move that still wins.
-pub fn Game.suggest(edit self) -> Hint? {
+pub fn Game.suggest(edit self) -> Move? {
   spec is_allowed = old @cast.puzzle is not none and old (@person_may_send() or @person_may_paint())
   claim identical(self, Game { ..old self, is_helped: old @is_helped or is_allowed })
   claim is_allowed or result is none
   claim if is_allowed and @cast.puzzle is some(puzzle) {
     match result {
-      some(hint) => puzzle.keeps_the_win(@parade.horses, @parade.waiting, hint)
-      none => every hint: Hint {
-        not puzzle.keeps_the_win(@parade.horses, @parade.waiting, hint)
+      some(move) => puzzle.keeps_the_win(@parade.horses, @parade.waiting, move)
+      none => every move: Move {
+        not puzzle.keeps_the_win(@parade.horses, @parade.waiting, move)
       }
     }
   }

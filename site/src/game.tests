@@ -68,7 +68,7 @@ test "the page can play any two of its players against each other to the end" {
   expect game.turn() is :over(:stable_empty) | :over(:all_patterns)
 }
 
-type Move = send(Stay) | paint(Pattern) | close | page
+type Attempt = send(Stay) | paint(Pattern) | close | page
 
 // Whether a horse with this stay would be in the ring with one that wears this pattern.
 fn would_match(horses: [Horse], next: Stay, pattern: Pattern) -> Bool {
@@ -78,18 +78,20 @@ fn would_match(horses: [Horse], next: Stay, pattern: Pattern) -> Bool {
   })
 }
 
-test "two people's moves are taken and refused just as a plain list says" (moves: List<Move>) {
+test "two people's moves are taken and refused just as a plain list says" (
+  attempts: List<Attempt>,
+) {
   var rng = random.new(1), game = Game(Cast {})
   var horses = List<Horse>(), waiting: Stay? = none, is_closed = false
   var crowds = List.filled(36, 0)
-  for move in moves {
+  for attempt in attempts {
     has_ended = is_closed
       or horses.size == 40
       or crowds.all(crowd => crowd == 3)
       or Set.of(horses.map(horse => horse.pattern)).size == 7
     may_send = waiting is none and not has_ended
     expect game.is_over() == (waiting is none and has_ended)
-    match move {
+    match attempt {
       :send(next) => {
         is_allowed = may_send and not crowds[next.enters..next.leaves].has(3)
         expect game.send(next) == is_allowed

@@ -2,7 +2,7 @@
 import ./cast { full_stable }
 import ./game { Game }
 import ./rules/closest { changes }
-import ./rules/hindsight { hindsight_uses_the_fewest, is_proper, repaint }
+import ./rules/hindsight { hindsight_painting, hindsight_uses_the_fewest, is_proper }
 import ./rules/parade { Parade }
 import ./rules/pattern { Pattern, variety }
 import ./rules/stay { Stay, show_minutes }
@@ -62,7 +62,7 @@ pub fn as_painted(parade: Parade) -> List<Performer> {
 pub fn repainted(parade: Parade, until: Int = show_minutes) -> List<Performer> {
   claim result.size == parade.horses.size
   claim every i, shown in result {
-    (before, after) = (parade.horses[i].pattern, repaint(parade)[i])
+    (before, after) = (parade.horses[i].pattern, hindsight_painting(parade)[i])
     shown.number == i
       and shown.stay == parade.horses[i].stay
       and shown.former == (if before == after { none } else { some(before) })
@@ -70,7 +70,7 @@ pub fn repainted(parade: Parade, until: Int = show_minutes) -> List<Performer> {
         == if before == after or shown.stay.enters <= until { some(after) } else { none }
   }
 
-  coats = repaint(parade)
+  coats = hindsight_painting(parade)
   List.filled_by(parade.horses.size, number => {
     horse = parade.horses[number]
     if coats[number] == horse.pattern {
@@ -177,10 +177,10 @@ pub proof fn only_new_coats_are_marked(game: Game, until: Int?, number: Int) {
 // The finale's count is the number of horses whose coats differ between the two paintings on show.
 pub proof fn the_count_is_of_what_differs(game: Game, before: [Performer], after: [Performer]) {
   require game.is_over(), before == on_show(game, none), after == on_show(game, show_minutes)
-  claim changes(game.parade.horses, repaint(game.parade))
+  claim changes(game.parade.horses, hindsight_painting(game.parade))
     == range_list(0, after.size).count(i => after[i].coat != before[i].coat)
 
   // It's also the number that are marked as changed.
-  claim changes(game.parade.horses, repaint(game.parade))
+  claim changes(game.parade.horses, hindsight_painting(game.parade))
     == range_list(0, after.size).count(i => after[i].has_new_coat())
 }

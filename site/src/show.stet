@@ -3,7 +3,7 @@
 import random
 import ./cast { Cast }
 import ./lineup
-import ./puzzles/puzzle { Hint }
+import ./puzzles/puzzle { Move }
 import ./rules/pattern { Pattern }
 import ./rules/stay { Stay }
 import ./sitting { Sitting }
@@ -14,14 +14,16 @@ var sitting = Sitting()
 pub var refused: Pattern? = none
 
 // What Suggest has said about the move that a puzzle's player is now choosing.
-pub type Advice = unasked | wins(Hint) | hopeless
+pub type Advice = unasked | wins(Move) | hopeless
 pub var advice = Advice.unasked
 
 pub live game = @sitting.game
 pub live is_open = @sitting.is_open
 pub live round = @sitting.round
 pub live turn = @game.turn()
-pub live performers = lineup.as_painted(@game.parade)
+
+// The horses in the painter's own coats, whatever the finale is showing.
+pub live horses_as_painted = lineup.as_painted(@game.parade)
 
 pub fn start(cast: Cast) {
   @sitting.start(cast)
@@ -49,7 +51,7 @@ pub fn paint(pattern: Pattern) {
 // Answers Suggest in a puzzle.
 pub fn advise() {
   if not (@game.person_may_send() or @game.person_may_paint()) { return }
-  @advice = if @sitting.suggest() is some(hint) { :wins(hint) } else { :hopeless }
+  @advice = if @sitting.suggest() is some(move) { :wins(move) } else { :hopeless }
   @refused = none
 }
 

@@ -2,7 +2,7 @@
 import random { Rng }
 import ./cast { Cast }
 import ./game { Game, keeps_horses }
-import ./puzzles/puzzle { Hint }
+import ./puzzles/puzzle { Move }
 import ./rules/pattern { Pattern }
 import ./rules/stay { Stay }
 
@@ -49,6 +49,6 @@ pub fn Sitting.paint(edit self, pattern: Pattern) -> Bool { @game.paint(pattern)
 
 pub fn Sitting.close(edit self) { @game.close() }
 
-pub fn Sitting.suggest(edit self) -> Hint? { @game.suggest() }
+pub fn Sitting.suggest(edit self) -> Move? { @game.suggest() }
 
 pub fn Sitting.play_page(edit self, edit rng: Rng) { @game.play_page(edit rng) }

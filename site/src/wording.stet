@@ -3,7 +3,7 @@ import ./game { Ending, Game }
 import ./lineup { as_painted, in_ring, name_of }
 import ./puzzles/blame { Blunder }
 import ./rules/closest { changes }
-import ./rules/hindsight { peak, repaint }
+import ./rules/hindsight { fullest, hindsight_painting }
 import ./rules/parade { Parade, ring_capacity }
 import ./rules/pattern { Pattern, variety }
 import ./rules/stay { Stay }
@@ -86,16 +86,16 @@ pub fn failure(parade: Parade, blunder: Blunder?) -> Text {
 
 // Says how many patterns were really needed, and names the horses that show it.
 pub fn hindsight(parade: Parade) -> Text {
-  needed = variety(repaint(parade))
+  needed = variety(hindsight_painting(parade))
   if needed <= 1 { return "No two horses meet, so with hindsight 1 is enough." }
-  minute = peak(parade.horses).minute
+  minute = fullest(parade.horses).minute
   together = listed(in_ring(as_painted(parade), minute).map(horse => horse.name()))
   "With hindsight {needed} are enough. No fewer will do, since {together} meet in minute {minute}."
 }
 
 // Says how many of the painter's coats hindsight changes.
 pub fn changed_coats(parade: Parade) -> Text {
-  count = changes(parade.horses, repaint(parade))
+  count = changes(parade.horses, hindsight_painting(parade))
   coats = if count == 0 { "No coat" } else { count.with_noun("coat", "coats") }
   "{coats} had to change."
 }

@@ -2,7 +2,7 @@
 // each half of the plan. grand_proof.stet covers the whole games.
 import random
 import ../rules/helpers { stay }
-import ../rules/hindsight { peak }
+import ../rules/hindsight { fullest }
 import ../rules/parade { Parade }
 import ../rules/pattern { Pattern }
 
@@ -28,7 +28,7 @@ fn try_every_act(parade: Parade) {
     return
   }
 
-  expect parade.patterns_used() >= 4 and peak(parade.horses).crowd <= 2
+  expect parade.patterns_used() >= 4 and fullest(parade.horses).crowd <= 2
   expect parade.horses.size <= 8 and span.minutes() <= 7
   expect parade.horses.all(horse => horse.stay.leaves <= span.leaves)
 }

@@ -3,21 +3,21 @@ import ../game { Game }
 import ../players/solver { Position }
 import ../rules/parade { Horse, Parade }
 import ../rules/stay { Stay }
-import ./puzzle { Hint, Puzzle }
+import ./puzzle { Move, Puzzle }
 
 // The horse on which the player threw the win away, and a move that would have kept it.
-pub data Blunder { number: Int, better: Hint }
+pub data Blunder { number: Int, better: Move }
 
 // The horse that was waiting when the player made their move for this one.
 pub fn faced(puzzle: Puzzle, horse: Horse) -> Stay? {
   if puzzle.role() == :painter { horse.stay } else { none }
 }
 
-spec fn played(puzzle: Puzzle, horse: Horse) -> Hint {
+spec fn played(puzzle: Puzzle, horse: Horse) -> Move {
   if puzzle.role() == :painter { :paint(horse.pattern) } else { :send(horse.stay) }
 }
 
-spec fn would_keep(puzzle: Puzzle, horses: [Horse], number: Int, move: Hint) -> Bool {
+spec fn would_keep(puzzle: Puzzle, horses: [Horse], number: Int, move: Move) -> Bool {
   require 0 <= number < horses.size
 
   puzzle.keeps_the_win(horses[..number], faced(puzzle, horses[number]), move)
@@ -28,7 +28,7 @@ pub spec fn threw_it_away(puzzle: Puzzle, horses: [Horse], number: Int) -> Bool 
   require 0 <= number < horses.size
 
   not would_keep(puzzle, horses, number, played(puzzle, horses[number]))
-    and any move: Hint { would_keep(puzzle, horses, number, move) }
+    and any move: Move { would_keep(puzzle, horses, number, move) }
 }
 
 // Returns none unless the game is a failed puzzle, so this gives nothing away during play.
@@ -58,7 +58,7 @@ pub fn first_blunder(game: Game) -> Blunder? {
   none
 }
 
-fn better_move(puzzle: Puzzle, parade: Parade, number: Int) -> Hint? {
+fn better_move(puzzle: Puzzle, parade: Parade, number: Int) -> Move? {
   require 0 <= number < parade.horses.size <= puzzle.horses()
   claim (result is not none) == threw_it_away(puzzle, parade.horses, number)
   claim if result is some(move) { would_keep(puzzle, parade.horses, number, move) }

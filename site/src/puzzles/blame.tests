@@ -84,29 +84,29 @@ test "the blame falls on the last turn on which Suggest had a move, and its advi
   var game = attempt(number), last_hope = copy game
   for whim in [whims.0, whims.1, whims.2] {
     if game.is_over() { break }
-    hint = game.suggest()
-    if hint is not none { last_hope = copy game }
-    play(edit game, own_move(game, whim) else hint else any_move(game))
+    suggested = game.suggest()
+    if suggested is not none { last_hope = copy game }
+    play(edit game, own_move(game, whim) else suggested else any_move(game))
   }
 
   expect game.is_over() and (first_blunder(game) is none) == game.is_solved()
   blunder = first_blunder(game) else return
   expect blunder.number == last_hope.parade.horses.size
   play(edit last_hope, blunder.better)
-  while last_hope.suggest() is some(hint) { play(edit last_hope, hint) }
+  while last_hope.suggest() is some(suggested) { play(edit last_hope, suggested) }
 
   expect last_hope.is_solved()
 }
 
-fn own_move(game: Game, whim: Whim) -> Hint? {
+fn own_move(game: Game, whim: Whim) -> Move? {
   (stay, pattern) = try whim
   match game.parade.waiting {
-    some(sent) => if game.parade.clashes(sent, pattern) { none } else { Hint.paint(pattern) }
-    none => if game.parade.has_room_for(stay) { Hint.send(stay) } else { none }
+    some(sent) => if game.parade.clashes(sent, pattern) { none } else { Move.paint(pattern) }
+    none => if game.parade.has_room_for(stay) { Move.send(stay) } else { none }
   }
 }
 
-fn any_move(game: Game) -> Hint {
+fn any_move(game: Game) -> Move {
   whims = List.filled_by(36, i => (helpers.stay(i, i + 1), Pattern.all[i % 7]))
   whims.filter_map(whim => own_move(game, whim))[0]
 }

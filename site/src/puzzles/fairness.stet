@@ -6,7 +6,7 @@ import ../rules/parade { Horse, Parade }
 import ../rules/pattern { Pattern }
 import ../rules/stay { Stay }
 import ./blame { faced, first_blunder, threw_it_away }
-import ./puzzle { Hint, Puzzle }
+import ./puzzle { Move, Puzzle }
 
 // The moves that the solver weighs are just those that a parade takes.
 pub proof fn the_solver_plays_by_the_rules(parade: Parade, stay: Stay, pattern: Pattern) {
@@ -20,8 +20,8 @@ pub proof fn the_solver_plays_by_the_rules(parade: Parade, stay: Stay, pattern: 
 // While a puzzle is winnable, Suggest has a move to show, and otherwise it has none.
 pub proof fn a_winnable_puzzle_has_a_winning_move(game: Game, puzzle: Puzzle) {
   require game.cast.puzzle == some(puzzle), game.person_may_send() or game.person_may_paint()
-  claim game.is_winnable() == any hint: Hint {
-    puzzle.keeps_the_win(game.parade.horses, game.parade.waiting, hint)
+  claim game.is_winnable() == any move: Move {
+    puzzle.keeps_the_win(game.parade.horses, game.parade.waiting, move)
   }
 
   some_move_keeps_the_win(puzzle, game.parade.horses, game.parade.waiting)
@@ -31,7 +31,7 @@ proof fn some_move_keeps_the_win(puzzle: Puzzle, horses: [Horse], waiting: Stay?
   require horses.size < puzzle.horses(), (waiting is none) == (puzzle.role() == :ringmaster)
   require waiting is not none or patterns_among(horses) < puzzle.target
   claim puzzle.is_winnable(horses, waiting)
-    == any hint: Hint { puzzle.keeps_the_win(horses, waiting, hint) }
+    == any move: Move { puzzle.keeps_the_win(horses, waiting, move) }
 
   prove every stay: Stay {
     puzzle.keeps_the_win(horses, none, :send(stay))

@@ -4,12 +4,12 @@ import ../cast { Cast }
 import ../game { Game }
 import ../rules/helpers { stay }
 import ./book { puzzles }
-import ./puzzle { Hint }
+import ./puzzle { Move }
 
 pub fn attempt(number: Int) -> Game { Game(Cast.for_puzzle(puzzles[number])) }
 
 // Makes the player's move, and lets the opponent answer.
-pub fn play(edit game: Game, move: Hint, seed: u64 = 1) {
+pub fn play(edit game: Game, move: Move, seed: u64 = 1) {
   expect match move {
     :send(next) => game.send(next)
     :paint(pattern) => game.paint(pattern)
@@ -24,8 +24,8 @@ test "following the suggestions solves every puzzle" {
   var game = attempt(each(0..12))
   while not game.is_over() {
     expect not game.is_solved()
-    hint = game.suggest() else panic("no move wins")
-    play(edit game, hint)
+    suggested = game.suggest() else panic("no move wins")
+    play(edit game, suggested)
   }
 
   expect game.is_solved() and game.is_helped
@@ -48,7 +48,7 @@ test "the player can't move for the opponent, or ask for help on its turn" {
 }
 
 test "the opponent answers the same moves the same way, whatever the dice say" (seed: u64) {
-  for (number, move) in [(3, Hint.send(stay(30, 34))), (6, :paint(:leopard))] {
+  for (number, move) in [(3, Move.send(stay(30, 34))), (6, :paint(:leopard))] {
     var first = attempt(number), second = attempt(number)
     play(edit first, move)
     play(edit second, move, seed: seed)

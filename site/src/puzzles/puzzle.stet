@@ -51,12 +51,12 @@ pub spec fn Puzzle.is_winnable(self, horses: [Horse], waiting: Stay?) -> Bool {
 
 pub spec fn Puzzle.is_fair(self) -> Bool { @is_winnable(@given.horses, @given.waiting) }
 
-// A move that's shown to the player.
-pub type Hint = send(Stay) | paint(Pattern)
+// A move in either role.
+pub type Move = send(Stay) | paint(Pattern)
 
 // Whether this move is allowed, and leaves the puzzle winnable.
-pub spec fn Puzzle.keeps_the_win(self, horses: [Horse], waiting: Stay?, hint: Hint) -> Bool {
-  match hint {
+pub spec fn Puzzle.keeps_the_win(self, horses: [Horse], waiting: Stay?, move: Move) -> Bool {
+  match move {
     :send(stay) => waiting is none and may_send(horses, stay) and @is_winnable(horses, stay)
     :paint(pattern) => waiting is some(stay)
       and may_paint(horses, stay, pattern)
@@ -65,16 +65,16 @@ pub spec fn Puzzle.keeps_the_win(self, horses: [Horse], waiting: Stay?, hint: Hi
 }
 
 // A move that wins on the player's turn, if there is one.
-pub fn Puzzle.winning_move(self, position: Position, waiting: Stay?) -> Hint? {
+pub fn Puzzle.winning_move(self, position: Position, waiting: Stay?) -> Move? {
   require position.horses.size < @horses(), (waiting is none) == (@role() == :ringmaster)
   claim match result {
-    some(hint) => @keeps_the_win(position.horses, waiting, hint)
-    none => every hint: Hint { not @keeps_the_win(position.horses, waiting, hint) }
+    some(move) => @keeps_the_win(position.horses, waiting, move)
+    none => every move: Move { not @keeps_the_win(position.horses, waiting, move) }
   }
 
   left = @horses() - position.horses.size
   match waiting {
-    some(stay) => Hint.paint(try winning_pattern(position, stay, @target, left))
-    none => Hint.send(try winning_stay(position, @target, left))
+    some(stay) => Move.paint(try winning_pattern(position, stay, @target, left))
+    none => Move.send(try winning_stay(position, @target, left))
   }
 }

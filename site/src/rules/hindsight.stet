@@ -1,4 +1,5 @@
-// Repaints a finished parade in the fewest patterns possible, and changes as few coats as it can.
+// Works out the painting of a finished parade that has the fewest patterns possible, and changes as
+// few coats as it can.
 //
 // The painter has to take horses in the order in which they're sent. Hindsight takes them in the
 // order in which they enter, and then a horse needs a new pattern only if all the earlier patterns
@@ -21,10 +22,10 @@ pub spec fn is_proper(horses: [Horse], painting: [Pattern]) -> Bool {
 
 fn crowd(horses: [Horse], minute: Int) -> Int { horses.count(horse => horse.stay.includes(minute)) }
 
-pub data Peak { minute: Int, crowd: Int }
+pub data Fullest { minute: Int, crowd: Int }
 
 // The first minute at which the ring is at its fullest.
-pub fn peak(horses: [Horse]) -> Peak {
+pub fn fullest(horses: [Horse]) -> Fullest {
   claim 0 <= result.minute < show_minutes and result.crowd == crowd(horses, result.minute)
   claim every minute in 0..show_minutes { crowd(horses, minute) <= result.crowd }
 
@@ -33,15 +34,15 @@ pub fn peak(horses: [Horse]) -> Peak {
     if crowd(horses, minute) > crowd(horses, busiest) { busiest = minute }
   }
 
-  Peak { minute: busiest, crowd: crowd(horses, busiest) }
+  Fullest { minute: busiest, crowd: crowd(horses, busiest) }
 }
 
 // Returns a pattern for each of the parade's horses.
-pub fn repaint(parade: Parade) -> List<Pattern> {
+pub fn hindsight_painting(parade: Parade) -> List<Pattern> {
   claim is_proper(parade.horses, result)
-  claim variety(result) <= peak(parade.horses).crowd
+  claim variety(result) <= fullest(parade.horses).crowd
   claim every rival: List<Pattern> {
-    if is_proper(parade.horses, rival) and variety(rival) == peak(parade.horses).crowd {
+    if is_proper(parade.horses, rival) and variety(rival) == fullest(parade.horses).crowd {
       changes(parade.horses, result) <= changes(parade.horses, rival)
     }
   }
@@ -49,11 +50,11 @@ pub fn repaint(parade: Parade) -> List<Pattern> {
   claim never panics
 
   horses = parade.horses
-  choices = palettes(peak(horses).crowd)
+  choices = palettes(fullest(horses).crowd)
   var best = paint_afresh(parade)
-  prove variety(best) <= peak(horses).crowd
+  prove variety(best) <= fullest(horses).crowd
   for at, palette in choices {
-    invariant is_proper(horses, best) and variety(best) <= peak(horses).crowd
+    invariant is_proper(horses, best) and variety(best) <= fullest(horses).crowd
     invariant every tried in choices[..at] {
       every rival: List<Pattern> {
         if is_painted_from(horses, tried, rival) { changes(horses, best) <= changes(horses, rival) }
@@ -71,7 +72,7 @@ pub fn repaint(parade: Parade) -> List<Pattern> {
 // A painting in the fewest patterns, which pays no heed to the painter's coats.
 fn paint_afresh(parade: Parade) -> List<Pattern> {
   claim is_proper(parade.horses, result)
-  claim every pattern in result { Int(pattern) < peak(parade.horses).crowd }
+  claim every pattern in result { Int(pattern) < fullest(parade.horses).crowd }
   claim never panics
 
   horses = parade.horses
@@ -86,12 +87,12 @@ fn paint_afresh(parade: Parade) -> List<Pattern> {
   coats.map(coat => coat else panic("every horse enters during the show"))
 }
 
-// The coats that have been given so far don't clash, and come from as few patterns as the peak has
-// horses.
+// The coats that have been given so far don't clash, and come from as few patterns as the ring
+// has horses at its fullest.
 spec fn is_going_well(horses: [Horse], coats: [Pattern?]) -> Bool {
   coats.size == horses.size and every a in 0..horses.size {
     if coats[a] is some(pattern) {
-      Int(pattern) < peak(horses).crowd and every b in 0..horses.size {
+      Int(pattern) < fullest(horses).crowd and every b in 0..horses.size {
         a == b or not horses[a].stay.meets(horses[b].stay) or coats[b] != some(pattern)
       }
     }
@@ -155,25 +156,29 @@ fn first_pattern_besides(taken: [Pattern]) -> Pattern {
 // as the largest crowd.
 pub proof fn hindsight_uses_the_fewest(parade: Parade, rival: [Pattern]) {
   require is_proper(parade.horses, rival)
-  claim variety(repaint(parade)) <= variety(rival)
-  claim variety(repaint(parade)) == peak(parade.horses).crowd
+  claim variety(hindsight_painting(parade)) <= variety(rival)
+  claim variety(hindsight_painting(parade)) == fullest(parade.horses).crowd
 
-  a_crowd_needs_as_many_patterns(parade.horses, rival, peak(parade.horses).minute)
-  a_crowd_needs_as_many_patterns(parade.horses, repaint(parade), peak(parade.horses).minute)
+  a_crowd_needs_as_many_patterns(parade.horses, rival, fullest(parade.horses).minute)
+  a_crowd_needs_as_many_patterns(
+    parade.horses,
+    hindsight_painting(parade),
+    fullest(parade.horses).minute,
+  )
 }
 
 // No proper painting in as few patterns as hindsight's changes fewer of the painter's coats.
 pub proof fn hindsight_changes_the_fewest(parade: Parade, rival: [Pattern]) {
-  require is_proper(parade.horses, rival), variety(rival) <= variety(repaint(parade))
-  claim changes(parade.horses, repaint(parade)) <= changes(parade.horses, rival)
+  require is_proper(parade.horses, rival), variety(rival) <= variety(hindsight_painting(parade))
+  claim changes(parade.horses, hindsight_painting(parade)) <= changes(parade.horses, rival)
 
   hindsight_uses_the_fewest(parade, rival)
 }
 
 // A painter who opened no more patterns than were needed isn't corrected at all.
 pub proof fn good_coats_are_left_alone(parade: Parade) {
-  require parade.patterns_used() <= variety(repaint(parade))
-  claim every i, horse in parade.horses { repaint(parade)[i] == horse.pattern }
+  require parade.patterns_used() <= variety(hindsight_painting(parade))
+  claim every i, horse in parade.horses { hindsight_painting(parade)[i] == horse.pattern }
 
   hindsight_changes_the_fewest(parade, parade.painting())
   prove changes(parade.horses, parade.painting()) == 0

@@ -2,18 +2,18 @@ import random
 import ./helpers { parade_from, parade_of }
 import ./stay { Stay }
 
-expect repaint(Parade()) == []
+expect hindsight_painting(Parade()) == []
 
 test "a chain that cost the painter three patterns needs only two" {
   parade = parade_of([(0, 2, :dapple), (6, 9, :dapple), (1, 4, :leopard), (3, 7, :stars)])
-  expect repaint(parade) == [:dapple, :leopard, :leopard, :dapple]
-  expect peak(parade.horses) == Peak { minute: 1, crowd: 2 }
+  expect hindsight_painting(parade) == [:dapple, :leopard, :leopard, :dapple]
+  expect fullest(parade.horses) == Fullest { minute: 1, crowd: 2 }
 }
 
 test "horses that only touch need one pattern, and three that enter together need three" {
-  expect repaint(parade_of([(5, 36, :moons), (0, 5, :stars)])) == [:stars, :stars]
+  expect hindsight_painting(parade_of([(5, 36, :moons), (0, 5, :stars)])) == [:stars, :stars]
   together = parade_of([(35, 36, :moons), (35, 36, :hearts), (35, 36, :dapple)])
-  expect repaint(together) == [:moons, :hearts, :dapple]
+  expect hindsight_painting(together) == [:moons, :hearts, :dapple]
 }
 
 test "the first horses give up their coats if that lets more of the later ones keep theirs" {
@@ -21,7 +21,7 @@ test "the first horses give up their coats if that lets more of the later ones k
     (0, 4, :moons), (3, 8, :daisies), (7, 12, :hearts), (11, 16, :moons), (15, 20, :hearts),
     (19, 24, :moons), (30, 36, :hearts),
   ])
-  expect repaint(parade) == [:hearts, :moons, :hearts, :moons, :hearts, :moons, :hearts]
+  expect hindsight_painting(parade) == [:hearts, :moons, :hearts, :moons, :hearts, :moons, :hearts]
 }
 
 // Tries every way to finish a painting with this many patterns.
@@ -44,7 +44,7 @@ fn can_paint(stays: [Stay], patterns: Int, so_far: [Int]) -> Bool {
 test "a search of every painting finds none with fewer patterns" (sent: List<Stay>) {
   parade = parade_from(sent[..min(sent.size, 12)])
   stays = parade.horses.map(horse => horse.stay)
-  needed = variety(repaint(parade))
+  needed = variety(hindsight_painting(parade))
   expect can_paint(stays, needed, [])
   expect needed == 0 or not can_paint(stays, needed - 1, [])
 }
@@ -93,13 +93,13 @@ test "a search of every painting in as few patterns finds none that changes fewe
 ) {
   set_time_limit(2m)
   parade = careless_parade(seed, 1 + seed % 8, 2 + seed % 19)
-  painting = repaint(parade)
+  painting = hindsight_painting(parade)
   var changed = 0
   for i, horse in parade.horses {
     if painting[i] != horse.pattern { changed += 1 }
   }
 
-  expect variety(painting) == peak(parade.horses).crowd
+  expect variety(painting) == fullest(parade.horses).crowd
   expect fewest_changes(parade.horses, variety(painting), []) == changed
   expect changes(parade.horses, painting) == changed
 }
@@ -107,10 +107,10 @@ test "a search of every painting in as few patterns finds none that changes fewe
 test "a whole stable is repainted, and hindsight would leave its own painting alone" (seed: u32) {
   set_time_limit(2m)
   parade = careless_parade(seed, 40, 3)
-  painting = repaint(parade)
+  painting = hindsight_painting(parade)
   again = parade_of(List.filled_by(painting.size, i => {
     (parade.horses[i].stay.enters, parade.horses[i].stay.leaves, painting[i])
   }))
 
-  expect variety(painting) == peak(parade.horses).crowd and repaint(again) == painting
+  expect variety(painting) == fullest(parade.horses).crowd and hindsight_painting(again) == painting
 }

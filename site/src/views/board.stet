@@ -44,11 +44,12 @@ pub view Board() {
 view Track() {
   <div class="track">
     <div class="gate"></div>
-    <Crowds lineup={show.performers}/>
+    // Crowds go by the stays alone, so they needn't be worked out again as the coats change.
+    <Crowds lineup={show.horses_as_painted}/>
     if show.game.parade.waiting is some(stay) { <Band stay={stay}/> }
-    for horse in finale.performers { <Trace horse={horse}/> }
+    for horse in finale.horses_on_show { <Trace horse={horse}/> }
     <div class="bars" role="list" aria-label="Horses">
-      for horse in finale.performers {
+      for horse in finale.horses_on_show {
         <Bar
           horse={horse}
           is_marked={is_in_the_way(horse) or finale.blunder?.number == horse.number}

@@ -1,7 +1,7 @@
 // How to play, with a small trap as an example.
 import widgets/dialog { Dialog }
 import ../art/coats { coat_class }
-import ../rules/hindsight { repaint }
+import ../rules/hindsight { hindsight_painting }
 import ../rules/parade { Parade }
 import ../rules/pattern { Pattern }
 import ../rules/stay { Stay }
@@ -40,7 +40,7 @@ pub view Help(on.close) {
     <h3>"A first trap"</h3>
     <div class="traps">
       <Trap caption="Painted as sent: three patterns" coats={trap.painting()}/>
-      <Trap caption="With hindsight: two" coats={repaint(trap)}/>
+      <Trap caption="With hindsight: two" coats={hindsight_painting(trap)}/>
     </div>
     <p>
       "Horses 1 and 2 never meet, so the painter gives them one pattern. Then 3 and 4 bridge the "

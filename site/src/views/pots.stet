@@ -1,7 +1,7 @@
 // The two ways to choose a pattern: by its pot, or by its row in the chart.
 import ../art/coats { Swatch }
 import ../finale
-import ../puzzles/puzzle { Hint }
+import ../puzzles/puzzle { Move }
 import ../rules/pattern { Pattern }
 import ../show
 import ./timeline { Span }
@@ -12,7 +12,7 @@ fn is_blocked(pattern: Pattern) -> Bool {
 
 // Whether Suggest has chosen this pattern, or it would have saved a failed puzzle.
 fn is_advised(pattern: Pattern) -> Bool {
-  show.advice == :wins(:paint(pattern)) or finale.blunder?.better == Hint.paint(pattern)
+  show.advice == :wins(:paint(pattern)) or finale.blunder?.better == Move.paint(pattern)
 }
 
 // A pot is never disabled outright, since it would lose the keyboard's focus between turns.
@@ -21,7 +21,7 @@ pub view Pot(pattern: Pattern) {
 
   <button
     class="plain pot"
-    class.sealed={finale.performers.all(horse => horse.coat != some(pattern))}
+    class.sealed={finale.horses_on_show.all(horse => horse.coat != some(pattern))}
     class.offered={@is_offered}
     class.advised={is_advised(pattern)}
     aria-label={pattern.label}

@@ -3,7 +3,7 @@ import ../finale
 import ../cast { Cast }
 import ../puzzles/book { next_puzzle }
 import ../puzzles/puzzle { Puzzle }
-import ../rules/hindsight { repaint }
+import ../rules/hindsight { hindsight_painting }
 import ../rules/pattern { variety }
 import ../show
 import ../wording
@@ -127,11 +127,13 @@ view Tally() {
   <dl class="tally">
     <div>
       <dt>"Horses"</dt>
-      <dd>{show.performers.size} <small>" of {show.game.cast.horses()}"</small></dd>
+      <dd>{show.horses_as_painted.size} <small>" of {show.game.cast.horses()}"</small></dd>
     </div>
     <div><dt>"Patterns"</dt><dd>{show.game.parade.patterns_used()}</dd></div>
     if show.game.is_over() {
-      <div class="hindsight"><dt>"Hindsight"</dt><dd>{variety(repaint(show.game.parade))}</dd></div>
+      <div class="hindsight">
+        <dt>"Hindsight"</dt><dd>{variety(hindsight_painting(show.game.parade))}</dd>
+      </div>
     }
   </dl>
 }

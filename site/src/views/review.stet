@@ -27,7 +27,7 @@ pub view Review() {
         "With hindsight"
       </button>
     </div>
-    <button class="ghost small" aria-label="Replay" on.click={finale.repaint()}>
+    <button class="ghost small" aria-label="Replay" on.click={finale.start_repainting()}>
       <Icon name={icons.play}/>
       <span class="wide-only">"Replay"</span>
     </button>

@@ -10,7 +10,7 @@ pub view Stage() {
   cast = show.game.cast
 
   <div class="stage">
-    <div class="scene"><Ring lineup={finale.performers} minute={finale.minute}/></div>
+    <div class="scene"><Ring lineup={finale.horses_on_show} minute={finale.minute}/></div>
     <Corner
       look={ringmaster_look(cast.ringmaster)}
       name={cast.ringmaster.label() else if cast.painter == :person { "Ringmaster" } else { "You" }}

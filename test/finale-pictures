@@ -1,7 +1,7 @@
 #!/usr/bin/env -S python3 -B
 """At any width, the horses that can be seen to have changed are those whose coats differ. From 640
 pixels up, each has its label too."""
-from support.chart import horses, seen_as_changed
+from support.chart import horses, seen_with_peaks
 from support.chromium import open_page
 from support.steps import expect, play_topmost_pots
 
@@ -13,12 +13,12 @@ with open_page() as page:
         page.resize(width, 1000)
         page.click("As painted")
         painted = horses(page)
-        expect(seen_as_changed(page), [], f"changed, as painted, at {width}")
+        expect(seen_with_peaks(page), [], f"changed, as painted, at {width}")
 
         page.click("With hindsight")
         changed = [after[0] for before, after in zip(painted, horses(page)) if before != after]
         expect((len(changed), len(painted)), (24, 36), "the coats that differ")
-        expect(seen_as_changed(page), changed, f"changed, with hindsight, at {width}")
+        expect(seen_with_peaks(page), changed, f"changed, with hindsight, at {width}")
         if width < 640:
             continue
 

@@ -2,7 +2,7 @@
 """With forced colors, light or dark, a picture of the chart still shows all that a player needs."""
 import random
 
-from support.chart import horses, seen_as_changed, seen_as_marked, seen_crowds
+from support.chart import horses, seen_as_marked, seen_crowds, seen_with_peaks
 from support.chromium import open_page
 from support.steps import expect, open_puzzle, send
 
@@ -47,7 +47,7 @@ def random_parade(page, seed):
     page.click("With hindsight")
     changed = [after[0] for before, after in zip(painted, horses(page)) if before != after]
     assert full and changed, f"seed {seed} tests too little"
-    expect(seen_as_changed(page), changed, f"the changed horses of {painted}")
+    expect(seen_with_peaks(page), changed, f"the changed horses of {painted}")
     expect((seen_crowds(page), seen_as_marked(page)), ((crowds, full), []), "the finale")
 
 

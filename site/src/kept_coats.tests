@@ -2,7 +2,7 @@
 import test_tabs { BrowserTab, css, wait }
 import ./steps {
   bars, open_game, open_puzzle, paint, paint_the_rest, paint_topmost, painting_on_show, prompt,
-  ring, send, shown_as_changed, tally, two_player_parade, wait_for_repainting_to_start,
+  ring, send, tally, two_player_parade, wait_for_repainting_to_start, with_peaks,
 }
 
 with test_tabs
@@ -80,7 +80,7 @@ test "only the one horse that changes is washed, in the chart and the ring, and 
   expect tab.count(css(".trace")) == 1 and tab.count(css(".trace.row-daisies .coat-daisies")) == 1
 }
 
-test "a changed horse's own bar shows that, though another bar covers its outline" {
+test "a changed horse's bar has a peak, though another bar covers its outline" {
   tab = two_player_parade([
     (0, 20, "Stars"), (2, 5, "Dapple"), (7, 10, "Leopard"), (12, 15, "Leopard"),
     (16, 19, "Leopard"), (22, 26, "Dapple"), (28, 32, "Dapple"),
@@ -89,9 +89,9 @@ test "a changed horse's own bar shows that, though another bar covers its outlin
   wait(15s)
   expect prompt(tab)[2] == "2 coats had to change."
   expect bars(tab)[..2] == ["Apple, 0 to 20, Dapple", "Biscuit, 2 to 5, Leopard"]
-  expect shown_as_changed(tab) == ["Apple", "Biscuit"] and tab.count(css(".trace")) == 2
+  expect with_peaks(tab) == ["Apple", "Biscuit"] and tab.count(css(".trace")) == 2
   tab.click("As painted")
-  expect shown_as_changed(tab) == []
+  expect with_peaks(tab) == []
 }
 
 // Many paintings change just 24 of these coats, so this holds hindsight to its choice among them.

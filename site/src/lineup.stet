@@ -32,8 +32,8 @@ pub data Performer { key number: Int, stay: Stay, coat: Pattern?, former: Patter
 
 pub fn Performer.name(self) -> Text { name_of(@number) }
 
-// Whether hindsight has already given it a coat other than the painter's.
-pub fn Performer.has_new_coat(self) -> Bool { @former is not none and @coat is not none }
+// Its bar has a peak on top once hindsight has given it a coat other than the painter's.
+pub fn Performer.has_peak(self) -> Bool { @former is not none and @coat is not none }
 
 pub fn as_painted(parade: Parade) -> List<Performer> {
   claim result.size == parade.horses.size + Int(parade.waiting is not none)
@@ -163,15 +163,15 @@ pub proof fn only_changes_are_washed(parade: Parade, until: Int, number: Int) {
   }
 }
 
-// Whatever is on show, a horse is marked as changed just while it wears a coat other than the one
-// that the painter gave it. So none is during play, or as painted.
-pub proof fn only_new_coats_are_marked(game: Game, until: Int?, number: Int) {
+// Whatever is on show, a horse has a peak just while it wears a coat other than the one that the
+// painter gave it. So none has during play, or as painted.
+pub proof fn only_new_coats_have_peaks(game: Game, until: Int?, number: Int) {
   require 0 <= number < on_show(game, until).size
 
   spec shown = on_show(game, until)[number]
-  claim shown.has_new_coat()
+  claim shown.has_peak()
     == (shown.coat is some(coat) and coat != game.parade.horses[number].pattern)
-  claim if not game.is_over() or until is none { not shown.has_new_coat() }
+  claim if not game.is_over() or until is none { not shown.has_peak() }
 }
 
 // The finale's count is the number of horses whose coats differ between the two paintings on show.
@@ -180,7 +180,7 @@ pub proof fn the_count_is_of_what_differs(game: Game, before: [Performer], after
   claim changes(game.parade.horses, hindsight_painting(game.parade))
     == range_list(0, after.size).count(i => after[i].coat != before[i].coat)
 
-  // It's also the number that are marked as changed.
+  // It's also the number that have peaks.
   claim changes(game.parade.horses, hindsight_painting(game.parade))
-    == range_list(0, after.size).count(i => after[i].has_new_coat())
+    == range_list(0, after.size).count(i => after[i].has_peak())
 }

@@ -8,11 +8,11 @@ pub fn bars(tab: BrowserTab) -> List<Text> {
   })
 }
 
-// The names of the horses whose own bars show that their coats changed.
-pub fn shown_as_changed(tab: BrowserTab) -> List<Text> {
+// The names of the horses whose bars have peaks.
+pub fn with_peaks(tab: BrowserTab) -> List<Text> {
   var names = List<Text>()
   for i, title in bars(tab) {
-    if tab.is_visible(css(".bar:nth-child({i + 1}) .changed")) { names.push(title.cut(',').0) }
+    if tab.is_visible(css(".bar:nth-child({i + 1}) .peak")) { names.push(title.cut(',').0) }
   }
 
   names

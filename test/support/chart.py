@@ -27,7 +27,7 @@ def horses(page):
     return page.each(".bar", "it.title.split(', ')")
 
 
-def seen_as_changed(page):
+def seen_with_peaks(page):
     """The horses that have a mark, other than a red one, over the middle of their top edge."""
     page.settle()
     inks = inks_at(page, [(bar.x + bar.width / 2, bar.top - 2) for bar in page.boxes(".bar")])

@@ -6,7 +6,7 @@ import ../lineup { name_of }
 import ../rules/pattern { Pattern }
 import ../rules/stay { Stay }
 import ../steps {
-  bars, open_game, paint_the_rest, prompt, send, shown_as_changed, tally, two_player_parade,
+  bars, open_game, paint_the_rest, prompt, send, tally, two_player_parade, with_peaks,
 }
 
 with test_tabs
@@ -48,7 +48,7 @@ fn expect_a_fair_parade(tab: BrowserTab, horses: [Drawn]) {
 
 fn coats_among(horses: [Drawn]) -> Int { Set.of(horses.map(horse => horse.coat)).size }
 
-// A bar shows as changed just while it wears a coat that isn't the painter's.
+// A bar has a peak just while it wears a coat that isn't the painter's.
 fn expect_changes_to_show(tab: BrowserTab, painted: [Drawn]) {
   var recoated = List<Text>()
   for i, title in bars(tab) {
@@ -57,7 +57,7 @@ fn expect_changes_to_show(tab: BrowserTab, painted: [Drawn]) {
     }
   }
 
-  expect shown_as_changed(tab) == recoated
+  expect with_peaks(tab) == recoated
 }
 
 // Lets the finale run by itself, judges both paintings, and returns the one that the painter made.
@@ -97,7 +97,7 @@ fn judge_finale(tab: BrowserTab) -> List<Drawn> {
 
   expect_a_fair_parade(tab, hindsight)
   tab.click("As painted")
-  expect chart(tab) == painted and shown_as_changed(tab) == []
+  expect chart(tab) == painted and with_peaks(tab) == []
   expect_a_fair_parade(tab, painted)
   painted
 }

@@ -69,7 +69,7 @@
   line-height: 1.35;
 }
 
-.bar .stand-in { display: none }
+.bar .name + .initial { display: none }
 
 .bar.marked {
   box-shadow: 0 0 0 1.5px var(--paper), 0 0 0 4px var(--red);
@@ -77,7 +77,7 @@
 
 /* The peak stands in the gap above its bar, and is never wider than the bar. So no other bar
    covers it, and it leaves the pattern and the label clear. */
-.changed {
+.peak {
   position: absolute;
   top: -8px;
   left: 50%;
@@ -98,12 +98,12 @@
 
 @container (width < 47px) {
   .bar .name { display: none }
-  .bar .stand-in { display: block }
+  .bar .name + .initial { display: block }
 }
 
-/* On the shortest bars an initial shrinks to fit, and sits below the first row of the pattern. */
+/* On a short bar the initial shrinks to fit, and sits below the first row of the pattern. */
 @container (width < 32px) {
-  .bar .initial {
+  .bar.short .initial {
     position: absolute;
     bottom: 1px;
     left: 50%;
@@ -120,7 +120,7 @@
   .bar, .trace { border-width: 1px; border-radius: 4px }
   .bar b { padding: 0 2px; font-size: 0.62rem }
   .bar.marked { box-shadow: 0 0 0 1px var(--paper), 0 0 0 3px var(--red) }
-  .bar .initial { display: none }
+  .bar.short .initial { display: none }
 }
 
 @media (forced-colors: active) {

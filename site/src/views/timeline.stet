@@ -41,30 +41,30 @@ pub view Crowds(lineup: [Performer]) {
   </div>
 }
 
-// A horse's bar. It lies in its pattern's row, or in the gate until it first has one.
+// A horse's bar. It lies in its pattern's row, or in the gate until it first has one. A red line
+// marks one that's in the way or is blamed, and a peak shows that hindsight has changed its coat.
 pub view Bar(horse: Performer, is_marked: Bool) {
+  is_short = horse.stay.minutes() < 3
+
   <Span
     stay={horse.stay}
     class="bar row-{horse.coat?.name else horse.former?.name else "gate"}"
+    class.short={is_short}
     class.washed={horse.coat is none and horse.former is not none}
     class.marked={is_marked}
     role="listitem"
     title={describe(horse)}
-    aria-description={if horse.has_new_coat() { "Its coat had to change" } else { none }}
+    aria-description={if horse.has_peak() { "Its coat had to change" } else { none }}
   >
     <Swatch coat={horse.coat}/>
-    if horse.has_new_coat() {
-      <svg class="changed" viewBox="0 0 2 1" preserveAspectRatio="none" aria-hidden="true">
+    if horse.has_peak() {
+      <svg class="peak" viewBox="0 0 2 1" preserveAspectRatio="none" aria-hidden="true">
         <path d="M0 1 1 0 2 1Z"/>
       </svg>
     }
-    if horse.stay.minutes() >= 3 {
-      // The style sheet shows the initial in place of a name that there's no room for.
-      <b class="name" aria-hidden="true">{horse.name()}</b>
-      <b class="stand-in" aria-hidden="true">{initial_of(horse.number)}</b>
-    } else {
-      <b class="initial" aria-hidden="true">{initial_of(horse.number)}</b>
-    }
+    // The style sheet shows the name if there's room for it, and otherwise the initial.
+    if not is_short { <b class="name" aria-hidden="true">{horse.name()}</b> }
+    <b class="initial" aria-hidden="true">{initial_of(horse.number)}</b>
   </Span>
 }
 

@@ -1,6 +1,6 @@
 import test_tabs { BrowserTab, css, wait }
 import ../lineup { name_of }
-import ../steps { open_game, open_puzzle, prompt, send, shown_as_changed }
+import ../steps { open_game, open_puzzle, prompt, send, with_peaks }
 
 with test_tabs
 
@@ -30,12 +30,12 @@ test "on a phone of any width, each bar of three minutes or more has one label, 
   }
 }
 
-test "on a tablet, a blamed horse of one minute shows its initial, and not as changed" {
+test "on a tablet, a blamed horse of one minute shows its initial, and has no peak" {
   tab = open_puzzle("Meet them all")
   tab.resize(1024, 768)
   send(tab, 20, 21)
   tab.click("With hindsight")
-  expect prompt(tab)[2] == "No coat had to change." and shown_as_changed(tab) == []
+  expect prompt(tab)[2] == "No coat had to change." and with_peaks(tab) == []
   expect prompt(tab)[3].starts_with("The win slipped away with Ember.")
   expect tab.texts(css(".bar.marked b")) == ["E"]
 }

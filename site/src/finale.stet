@@ -7,9 +7,9 @@ import ./rules/stay { show_minutes }
 import ./show
 
 // At `curtain` the finished parade is left up for a moment, and then the repainting starts itself.
-pub type Phase = curtain | repainting | with_hindsight | as_painted
+type Phase = curtain | repainting | with_hindsight | as_painted
 
-pub var phase = Phase.curtain
+var phase = Phase.curtain
 var playhead = 0
 
 // Whether the repainting that's running ends on hindsight's painting, or goes back to the
@@ -18,6 +18,7 @@ var rests_on_hindsight = true
 
 tested claim show.game.is_over() or @phase == :curtain
 
+pub live is_resting = @phase is :with_hindsight | :as_painted
 pub live shows_hindsight = @phase is :repainting | :with_hindsight
 
 live repainted_until: Int? = match @phase {
@@ -78,7 +79,7 @@ pub fn start_repainting(ends_with_hindsight: Bool = true) {
 }
 
 pub fn compare(with_hindsight: Bool) {
-  if @phase is :curtain | :repainting { @playhead = fullest(show.game.parade.horses).minute }
+  if not @is_resting { @playhead = fullest(show.game.parade.horses).minute }
   @phase = if with_hindsight { :with_hindsight } else { :as_painted }
 }
 
@@ -87,12 +88,11 @@ pub fn look_at(minute: Int) {
   @playhead = minute
 }
 
-pub type Snapshot { phase: Phase, playhead: Int }
-pub live snapshot = Snapshot { phase: @phase, playhead: @playhead }
+// Which painting is on show, and at which minute. views/undo.stet keeps one, in case of a scroll.
+pub type Viewpoint { phase: Phase, playhead: Int }
+pub live viewpoint = Viewpoint { phase: @phase, playhead: @playhead }
 
-// Takes back a look at another minute. A finale that's still running by itself has had none.
-pub fn restore(before: Snapshot) {
-  if @phase is :curtain | :repainting { return }
+pub fn go_back_to(before: Viewpoint) {
   @phase = before.phase
   @playhead = before.playhead
 }

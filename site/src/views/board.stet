@@ -8,9 +8,9 @@ import ../rules/stay { Stay }
 import ../show
 import ./pots { Offers, Pot }
 import ./review { Review, Scrubber }
-import ./scrolling { ScrollGuard }
 import ./sketch
 import ./timeline { Axis, Bar, Crowds, Span, Trace }
+import ./undo { UndoScrolls }
 
 pub view Board() {
   <div class="board">
@@ -23,13 +23,7 @@ pub view Board() {
       for pattern in Pattern.all { <Pot pattern={pattern}/> }
       if not show.game.is_over() and show.game.cast.ringmaster == :person { <sketch.HandleLabels/> }
     </div>
-    <ScrollGuard
-      state={(sketch.snapshot, finale.snapshot)}
-      on.restore={
-        sketch.restore(value.0)
-        finale.restore(value.1)
-      }
-    >
+    <UndoScrolls>
       <Axis/>
       <Track/>
       if show.game.is_over() {
@@ -37,7 +31,7 @@ pub view Board() {
       } else if show.game.cast.ringmaster == :person {
         <sketch.Handles/>
       }
-    </ScrollGuard>
+    </UndoScrolls>
   </div>
 }
 
@@ -62,7 +56,7 @@ view Track() {
     } else if show.game.person_may_paint() {
       <Offers/>
     } else if show.game.cast.ringmaster == :person {
-      if sketch.stay is some(stay) { <Sketch stay={stay}/> }
+      if sketch.stay is some(stay) { <SketchBar stay={stay}/> }
       <sketch.Pad/>
     }
   </div>
@@ -71,7 +65,7 @@ view Track() {
 // Marks a stay's minutes from the top of the chart to the bottom.
 view Band(stay: Stay) { <Span stay={stay} class="band">""</Span> }
 
-view Sketch(stay: Stay) {
+view SketchBar(stay: Stay) {
   <Band stay={stay}/>
   <Span stay={stay} class="sketch" class.crowded={not sketch.fits}>""</Span>
 }

@@ -7,8 +7,6 @@ import ./timeline { Span, minute_under }
 // Lies over the chart. Pointing at a minute shows it in the ring. While the parade is running that
 // takes a click, since a finger that comes down may only be scrolling.
 pub view Review() {
-  live is_resting = finale.phase is :with_hindsight | :as_painted
-
   <Span stay={Stay { enters: finale.minute, leaves: finale.minute + 1 }} class="playhead">""</Span>
   <svg
     class="lens"
@@ -16,7 +14,7 @@ pub view Review() {
     preserveAspectRatio="none"
     role="presentation"
     on.click={finale.look_at(minute_under(event))}
-    on.pointermove={if @is_resting { finale.look_at(minute_under(event)) }}
+    on.pointermove={if finale.is_resting { finale.look_at(minute_under(event)) }}
   ></svg>
   <div class="controls">
     <div class="segmented" role="group" aria-label="Painting">

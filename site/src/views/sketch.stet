@@ -7,30 +7,34 @@ import ./timeline { Span, minute_under }
 
 // Letting go more than this many pixels above or below the chart sends nothing.
 const reach = 40.0
-const opening_marks = Range { low: 3, high: 9 }
 
-// The handles have their places even when no sketch is shown.
-pub type Snapshot { marks: Range, is_shown: Bool }
+// The handles have their marks even when no sketch is shown.
+pub type Sketch { marks: Range, is_shown: Bool }
 
-// A drag that's under way. It remembers the sketch that it replaced, in case it's interrupted.
-data Grip { pointer: Int, anchor: Int, replaced: Snapshot }
+const blank = Sketch { marks: Range { low: 3, high: 9 }, is_shown: false }
 
-var marks = opening_marks
-var is_shown = false
+// A drag that's under way, and the sketch to go back to if it's called off. undo.stet says when.
+data Grip { pointer: Int, anchor: Int, replaced: Sketch }
+
+var current = blank
 var grip: Grip? = none
 
-pub live stay = if @is_shown { stay_between(@marks.low, @marks.high) } else { none }
+pub live stay = if @current.is_shown {
+  stay_between(@current.marks.low, @current.marks.high)
+} else {
+  none
+}
+
 pub live fits = @stay is some(stay) and show.game.parade.has_room_for(stay)
 
-// What to go back to if a gesture is called off. A drag that's under way doesn't count yet.
-pub live snapshot = @grip?.replaced else Snapshot { marks: @marks, is_shown: @is_shown }
+// The sketch as it would be if any drag that's under way were called off.
+pub live without_drag = @grip?.replaced else @current
 
 task start_afresh {
   restart on show.round
 
-  @marks = opening_marks
+  @current = blank
   @grip = none
-  @is_shown = false
 }
 
 fn stay_between(enters: Minute, leaves: Minute) -> Stay? {
@@ -38,17 +42,16 @@ fn stay_between(enters: Minute, leaves: Minute) -> Stay? {
 }
 
 fn draw(next: Stay?) {
-  @is_shown = next is not none
-  if next is some(drawn) { @marks = Range { low: drawn.enters, high: drawn.leaves } }
+  @current.is_shown = next is not none
+  if next is some(drawn) {
+    @current.marks = Range { low: drawn.enters, high: drawn.leaves }
+  }
 }
 
-pub fn restore(before: Snapshot) {
-  @marks = before.marks
-  @is_shown = before.is_shown
-}
+pub fn go_back_to(before: Sketch) { @current = before }
 
 pub fn submit() {
-  if @grip is none and @stay is some(stay) and show.send(stay) { @is_shown = false }
+  if @grip is none and @stay is some(stay) and show.send(stay) { @current.is_shown = false }
 }
 
 pub fn suggest() {
@@ -65,13 +68,13 @@ pub fn suggest() {
 
 pub fn rub_out() {
   @grip = none
-  @is_shown = false
+  @current.is_shown = false
 }
 
 fn press(pointer: PointerEvent) {
   // A second finger is ignored, but a pointer whose release was never heard may begin again.
   if pointer.button != 0 or (@grip is some(held) and held.pointer != pointer.id) { return }
-  @grip = Grip { pointer: pointer.id, anchor: minute_under(pointer), replaced: @snapshot }
+  @grip = Grip { pointer: pointer.id, anchor: minute_under(pointer), replaced: @without_drag }
   stretch(pointer)
 }
 
@@ -92,11 +95,9 @@ fn release(pointer: PointerEvent) {
   if not pointer.touch and -reach <= pointer.y <= pointer.height + reach { submit() }
 }
 
-// Calls off the drag, and puts back the sketch that it replaced.
-fn interrupt() {
-  held = @grip else return
+fn call_off_drag() {
+  @current = @without_drag
   @grip = none
-  restore(held.replaced)
 }
 
 // Lies over the whole chart, and takes the drags. It stays while the page is painting, so that
@@ -110,10 +111,10 @@ pub view Pad() {
     on.pointerdown={press(event)}
     // A double click's second press may have been meant for a control that has just gone. Only
     // mousedown, which follows pointerdown, says which press this is.
-    on.mousedown={if event.click_count > 1 { interrupt() }}
+    on.mousedown={if event.click_count > 1 { call_off_drag() }}
     on.pointermove={stretch(event)}
     on.pointerup={release(event)}
-    on.pointercancel={if grip_of(event) is not none { interrupt() }}
+    on.pointercancel={if grip_of(event) is not none { call_off_drag() }}
   >
     for minute in 0..show_minutes { <rect x={minute} width="1" height="1"/> }
   </svg>
@@ -128,14 +129,14 @@ pub view HandleLabels() {
 pub view Handles() {
   <div
     class="handles"
-    class.idle={not @is_shown}
-    on.input={@is_shown = true}
+    class.idle={not @current.is_shown}
+    on.input={@current.is_shown = true}
     on.keydown.enter={
       if event.repeat { return }
-      if @is_shown { submit() } else { @is_shown = true }
+      if @current.is_shown { submit() } else { @current.is_shown = true }
     }
   >
-    if stay_between(@marks.low, @marks.high) is some(stay) {
+    if stay_between(@current.marks.low, @current.marks.high) is some(stay) {
       <Span stay={stay} class="between">""</Span>
     }
     <Slider
@@ -143,7 +144,7 @@ pub view Handles() {
       low_label="Enters"
       high_label="Leaves"
       max={show_minutes}
-      value={edit @marks}
+      value={edit @current.marks}
     />
   </div>
 }

@@ -69,18 +69,6 @@ test "Escape, or letting go far from the chart, sends nothing" {
   expect bars(tab) == [] and prompt(tab)[0] == "Apple would stay from 2 to 9"
 }
 
-test "a finger only sketches, and an interrupted touch puts the last sketch back" {
-  tab = open_game("Play against Dot")
-  tab.finger_down(css(".pad"), 4.5, 0.5)
-  tab.finger_move(css(".pad"), 11.5, 0.5)
-  tab.finger_up()
-  expect bars(tab) == []
-  tab.finger_down(css(".pad"), 20.5, 0.5)
-  tab.cancel_touch()
-  tab.click("Send in")
-  expect bars(tab) == ["Apple, 4 to 12, unpainted"]
-}
-
 test "a second finger doesn't disturb the first one's sketch" {
   tab = open_game("Play against Dot")
   tab.finger_down(css(".pad"), 4.5, 0.5)

@@ -1,7 +1,8 @@
-// A scroll that begins on the chart or its sliders leaves them as they were.
-import test_tabs { BrowserTab, css, open_tab }
+// A scroll that begins on the chart or its sliders leaves them as they were, and a drag that's
+// called off puts back the sketch.
+import test_tabs { BrowserTab, css, open_tab, wait }
 import ../screens { Screen, reach }
-import ../steps { bars, open_puzzle, prompt, wait_for_painter }
+import ../steps { bars, open_game, open_puzzle, prompt, wait_for_painter }
 
 with test_tabs
 
@@ -131,4 +132,29 @@ test "a tap, a sideways drag and the keys set the sketch, even after a scroll" {
   swipe_up(tab, 30)
   tab.press_in("Leaves", "right")
   expect prompt(tab)[0] == "Ember would stay from 8 to 21" and bars(tab).size == 4
+}
+
+test "a finger only sketches, and an interrupted touch puts the last sketch back" {
+  tab = open_game("Play against Dot")
+  tab.finger_down(css(".pad"), 4.5, 0.5)
+  tab.finger_move(css(".pad"), 11.5, 0.5)
+  tab.finger_up()
+  expect bars(tab) == []
+  tab.finger_down(css(".pad"), 20.5, 0.5)
+  tab.cancel_touch()
+  tab.click("Send in")
+  expect bars(tab) == ["Apple, 4 to 12, unpainted"]
+}
+
+test "a scroll doesn't rewind a repainting that has run on under the finger" {
+  tab = open_tab("/")
+  tab.resize(390, 660)
+  reach(tab, :repainting)
+  first = tab.value("Minute in the ring")
+  tab.finger_down(css(".track"), 190.0, 200.0)
+  wait(300ms)
+  later = tab.value("Minute in the ring")
+  tab.finger_move(css(".track"), 190.0, 100.0)
+  tab.finger_up()
+  expect later != first and tab.value("Minute in the ring") == later
 }

@@ -3,7 +3,6 @@ import ./game { Game }
 import ./players/painters { Painter }
 import ./players/ringmasters { Ringmaster }
 import ./rules/parade { Parade }
-import ./rules/pattern { Pattern }
 
 type Mood = opening | idle | new_pattern | pleased | beaten
 
@@ -69,7 +68,8 @@ fn ringmaster_mood(game: Game) -> Mood {
   }
 
   if parade.horses.is_empty() { return :opening }
-  if is_cornered(parade) { :new_pattern } else { :idle }
+  is_forcing = parade.waiting is some(stay) and parade.forces_new_pattern(stay)
+  if is_forcing { :new_pattern } else { :idle }
 }
 
 fn painter_mood(game: Game) -> Mood {
@@ -80,11 +80,6 @@ fn painter_mood(game: Game) -> Mood {
 
   if parade.horses.size <= 1 { return :opening }
   if has_just_opened_a_pot(parade) { :new_pattern } else { :idle }
-}
-
-fn is_cornered(parade: Parade) -> Bool {
-  stay = parade.waiting else return false
-  Pattern.all.all(pattern => parade.clashes(stay, pattern) or not parade.is_worn(pattern))
 }
 
 fn has_just_opened_a_pot(parade: Parade) -> Bool {

@@ -22,7 +22,7 @@ pub fn company(parade: Parade, stay: Stay) -> Text {
   met = Pattern.all.filter(pattern => parade.clashes(stay, pattern))
   if met.is_empty() { return "Meets no other horse." }
   meets = "Meets {listed(met.map(pattern => "{pattern.label}"))}."
-  if met.size == parade.patterns_used() { "{meets} That forces a new pattern!" } else { meets }
+  if parade.forces_new_pattern(stay) { "{meets} That forces a new pattern!" } else { meets }
 }
 
 // Says where a stay would overfill the ring, if it would.

@@ -87,11 +87,13 @@ pub fn Survey.open_stays(self) -> List<Stay> {
     every minute in stay.enters..stay.leaves { not @is_full(minute) }
   }
 
+  claim every stay: Stay { result.has(stay) or @is_blocked(stay) }
+
+  // This follows from the claim above, but the proofs in ringmasters.stet need it spelled out. It
+  // names the stay that they could send, if any minute isn't full.
   claim every minute in 0..show_minutes {
     @is_full(minute) or result.has(Stay { enters: minute, leaves: minute + 1 })
   }
-
-  claim every stay: Stay { result.has(stay) or @is_blocked(stay) }
 
   var stays = List<Stay>()
   for enters in 0..show_minutes {

@@ -37,7 +37,8 @@ pub fn fullest(horses: [Horse]) -> Fullest {
   Fullest { minute: busiest, crowd: crowd(horses, busiest) }
 }
 
-// Returns a pattern for each of the parade's horses.
+// Returns a pattern for each of the parade's horses. Of paintings that change as few coats, it
+// takes the one that it comes to first.
 pub fn hindsight_painting(parade: Parade) -> List<Pattern> {
   claim is_proper(parade.horses, result)
   claim variety(result) <= fullest(parade.horses).crowd
@@ -51,6 +52,10 @@ pub fn hindsight_painting(parade: Parade) -> List<Pattern> {
 
   horses = parade.horses
   choices = palettes(fullest(horses).crowd)
+
+  // The search would find as good a painting by itself, but this one has two jobs. It wins any tie,
+  // so without it some parades would get other coats. And it shows the proof that so few patterns
+  // are enough, whereas the search only promises the closest painting if there is one.
   var best = paint_afresh(parade)
   prove variety(best) <= fullest(horses).crowd
   for at, palette in choices {

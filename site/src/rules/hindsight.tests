@@ -24,6 +24,14 @@ test "the first horses give up their coats if that lets more of the later ones k
   expect hindsight_painting(parade) == [:hearts, :moons, :hearts, :moons, :hearts, :moons, :hearts]
 }
 
+// The search alone would change the first two horses, and not the first and the fourth.
+test "the painting that's made afresh wins a tie with the search's" {
+  parade = parade_of([
+    (6, 13, :daisies), (10, 22, :dapple), (34, 36, :leopard), (5, 10, :leopard), (24, 36, :dapple),
+  ])
+  expect hindsight_painting(parade) == [:leopard, :dapple, :leopard, :dapple, :dapple]
+}
+
 // Tries every way to finish a painting with this many patterns.
 fn can_paint(stays: [Stay], patterns: Int, so_far: [Int]) -> Bool {
   next = stays.get(so_far.size) else return true

@@ -66,6 +66,13 @@ pub fn Parade.clashes(self, stay: Stay, pattern: Pattern) -> Bool {
   @horses.any(horse => horse.pattern == pattern and horse.stay.meets(stay))
 }
 
+// Whether a horse with this stay would meet every pattern that's worn so far.
+pub fn Parade.forces_new_pattern(self, stay: Stay) -> Bool {
+  claim result == every horse in @horses { @clashes(stay, horse.pattern) }
+
+  Pattern.all.all(pattern => @clashes(stay, pattern) or not @is_worn(pattern))
+}
+
 // The ringmaster's move. Returns false if it isn't allowed.
 pub fn Parade.send(edit self, stay: Stay) -> Bool {
   spec fits = every minute in stay.enters..stay.leaves { old @crowd(minute) < 3 }

@@ -21,6 +21,7 @@ const with_hindsight: List<Text> = [
 ]
 
 // Four horses in a chain, which cost Dot three patterns though only two are ever in the ring.
+// It's the first parade in README.md, which quotes the verdict.
 fn send_chain(tab: BrowserTab) {
   for (enters, leaves) in [(0, 2), (6, 9), (1, 4), (3, 7)] { send(tab, enters, leaves) }
 }
